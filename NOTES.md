@@ -1,0 +1,21 @@
+# Notes
+
+## Open questions
+- **Which way do levels count?** SPEC.md says that "a lower level never completes first", so a higher
+  level is the more urgent one, and vectors fill the levels from 0 upward, as on an x86 APIC. Arm's
+  GIC counts the other way, so its emulation has to turn the numbers around.
+- **Can a single vector be masked?** SPEC.md only has a priority mask, so no. A snapshot's "masked"
+  state is that mask, and the pending vectors that it holds back.
+- **Is a line that stays asserted raised again?** SPEC.md has no trigger modes, so every raise is an
+  edge. A level-triggered device has to raise its vector again after the end of interrupt.
+
+## Rules that must always hold
+1. The guest is offered the most urgent pending interrupt that isn't masked, with ties going to the
+   lower vector, and only if it outranks the one that's running.
+2. Only the most recently activated interrupt can end. Any other end of interrupt is refused, and
+   changes nothing.
+3. No vector is active twice at once, and nesting is never deeper than the number of levels.
+4. No interrupt is lost or invented. One that's raised stays pending until it's acknowledged, and
+   one that's acknowledged has to be completed or handed back.
+5. Entering and leaving the guest never allocates, frees or panics, whatever numbers the guest gives.
+6. What happens on one virtual processor never changes another.

@@ -1,0 +1,3 @@
+# vic
+
+A virtual interrupt controller for small hypervisors, as a Stet package. SPEC.md describes it.
