@@ -1,0 +1,94 @@
+// A fixed number of bits, with a fast search for the next one that's set. Only `new` allocates.
+
+// Each word has a bit in `summary` that says whether any of its own bits is set, so a search passes
+// over 4,096 clear bits at a time.
+pub type Bitmap { pub readonly size: Size, words: List<u64>, summary: List<u64> }
+  where words.size == (size + 63) / 64 and summary.size == (words.size + 63) / 64
+  claim every at in @size..@words.size * 64 { not is_set(@words, at) }
+  claim every at in 0..@summary.size * 64 {
+    is_set(@summary, at) == (at < @words.size and @words[at] != 0)
+  }
+
+pub fn Bitmap.new(size: u32) -> Bitmap {
+  claim result.size == size
+  claim every at: Int { not result.has(at) }
+
+  word_count = (Int(size) + 63) / 64
+  Bitmap {
+    size,
+    words: List.filled(word_count, u64(0)),
+    summary: List.filled((word_count + 63) / 64, u64(0)),
+  }
+}
+
+pub fn Bitmap.has(self, at: Int) -> Bool { 0 <= at < @size and is_set(@words, at) }
+
+pub fn Bitmap.set(edit self, at: Int) {
+  require 0 <= at < @size
+  claim @size == old @size
+  claim every other: Int { @has(other) == (other == at or (old self).has(other)) }
+
+  set_bit(edit @words, at)
+  set_bit(edit @summary, at / 64)
+}
+
+pub fn Bitmap.clear(edit self, at: Int) {
+  require 0 <= at < @size
+  claim @size == old @size
+  claim every other: Int { @has(other) == (other != at and (old self).has(other)) }
+
+  clear_bit(edit @words, at)
+  if @words[at / 64] == 0 { clear_bit(edit @summary, at / 64) }
+}
+
+// Returns the first bit that's set, or `size` if none is. The caller knows that no bit before
+// `from` is set, which lets the search start there.
+pub fn Bitmap.first(self, from: Size) -> Int {
+  proved require from <= @size and every at in 0..from { not @has(at) }
+  claim same as Bitmap.plain_first
+  claim from <= result <= @size
+  claim result == @size or @has(result)
+  claim every at in 0..result { not @has(at) }
+
+  for group in from / 4096..@summary.size {
+    invariant every at in 0..group * 4096 { not @has(at) }
+
+    if @summary[group] != 0 {
+      word = group * 64 + @summary[group].trailing_zeros()
+      found = word * 64 + @words[word].trailing_zeros()
+
+      // The plain search walks over every bit that this one skipped.
+      prove every at in 0..found { not @has(at) }
+      prove every passes in 0..found + 1 { Bitmap.plain_first.after(passes).at == passes }
+      return found
+    }
+  }
+
+  prove every passes in 0..@size + 1 { Bitmap.plain_first.after(passes).at == passes }
+  @size
+}
+
+// The same search, one bit at a time. It's only here for `first` to be compared with.
+fn Bitmap.plain_first(self) -> Int {
+  var at = 0
+  while at < @size and not @has(at) { at += 1 }
+  at
+}
+
+fn is_set(words: [u64], at: Int) -> Bool {
+  require 0 <= at < words.size * 64
+
+  (words[at / 64] >> (at % 64)) & 1 == 1
+}
+
+fn set_bit(edit words: [u64], at: Int) {
+  require 0 <= at < words.size * 64
+
+  words[at / 64] |= u64(1) << (at % 64)
+}
+
+fn clear_bit(edit words: [u64], at: Int) {
+  require 0 <= at < words.size * 64
+
+  words[at / 64] &= ~(u64(1) << (at % 64))
+}
