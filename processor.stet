@@ -17,6 +17,14 @@ RangeError is Shown {
   }
 }
 
+// An active interrupt. It can't be copied or dropped, so its holder has to end it, exactly once.
+// Give it only to the controller that it came from, since it doesn't say which that was.
+pub unique type Acknowledged { pub readonly processor: u32, pub readonly vector: u32 } must finish
+
+// If an interrupt can't end yet, it's still active, so the caller gets it back.
+pub type Ending = done | refused(Refusal, Acknowledged)
+pub type Refusal = out_of_order | wrong_processor
+
 // It's unique because an interrupt that was raised on a copy would be lost.
 pub unique type Processor {
   pub readonly number: u32,
@@ -27,23 +35,57 @@ pub unique type Processor {
   pending: Bitmap,
   // The lowest pending rank, or `pending.size` if there's none. It saves a search on guest entry.
   best_rank: Size,
+  // The first `depth` entries are the active interrupts. There's an entry for each level.
+  stack: List<Interrupt>,
+  depth: Size = 0,
 }
   where mask <= layout.levels
     and best_rank <= pending.size
     and pending.size == layout.vector_count()
+    and depth <= stack.size
+    and stack.size == layout.levels
   claim @best_rank == @pending.size or @pending.has(@best_rank)
   claim every rank in 0..@best_rank { not @pending.has(rank) }
+
+  // An entry's level is at least its position, so a full stack has nothing left to preempt it.
+  claim every at, entry in @active() {
+    @layout.has_vector(entry.vector)
+      and entry.level == @layout.level_of(entry.vector)
+      and entry.level >= at
+  }
+
+  // Each active interrupt outranks all those that it preempted.
+  claim every inner in 0..@depth {
+    every outer in 0..inner { @stack[outer].level < @stack[inner].level }
+  }
 
 internal fn Processor.new(number: u32, layout: Layout) -> Processor {
   claim result.number == number and result.layout == layout and result.mask == 0
   claim every vector: Int { not result.is_pending(vector) }
+  claim result.active().is_empty()
 
   count = layout.vector_count()
-  Processor { number, layout, pending: Bitmap.new(u32(count)), best_rank: count }
+  Processor {
+    number,
+    layout,
+    pending: Bitmap.new(u32(count)),
+    best_rank: count,
+    stack: List.filled(layout.levels, Interrupt { vector: 0, level: 0 }),
+  }
 }
 
 pub fn Processor.is_pending(self, vector: Int) -> Bool {
   @layout.has_vector(vector) and @pending.has(@layout.rank_of(vector))
+}
+
+// Returns the interrupts that have been acknowledged and haven't ended, with the most recent last.
+pub fn Processor.active(self) -> [Interrupt] { @stack[..@depth] }
+
+// Returns the active interrupt that the guest is handling now, whose level is the running priority.
+pub fn Processor.running(self) -> Interrupt? {
+  claim result == @active().last()
+
+  if @depth == 0 { none } else { @stack[@depth - 1] }
 }
 
 // Makes a vector pending. Returns false if it already was, in which case the guest gets one
@@ -59,7 +101,7 @@ pub fn Processor.raise(edit self, vector: Int) -> ignorable Bool fails RangeErro
     }
   }
 
-  claim @mask == old @mask
+  claim @mask == old @mask and @active() == (old self).active()
 
   if not @layout.has_vector(vector) { fail :no_such_vector(vector) }
   rank = @layout.rank_of(vector)
@@ -75,7 +117,7 @@ pub fn Processor.set_mask(edit self, mask: Int) fails RangeError {
   claim never frees
   claim fails == not (0 <= mask <= @layout.levels)
   claim @mask == if succeeds { mask } else { old @mask }
-  claim every vector: Int { @is_pending(vector) == (old self).is_pending(vector) }
+  claim @has_same_pending(old self) and @active() == (old self).active()
 
   if not 0 <= mask <= @layout.levels { fail :no_such_mask(mask) }
   @mask = mask
@@ -95,12 +137,80 @@ pub fn Processor.offered(self) -> Interrupt? {
     }
   }
 
-  if @best_rank >= @layout.ranks_from_level(@mask) { return none }
+  lowest_level = if @running() is some(running) {
+    max(@mask, Int(running.level) + 1)
+  } else {
+    @mask
+  }
+
+  if @best_rank >= @layout.ranks_from_level(lowest_level) { return none }
   vector = @layout.vector_at(@best_rank)
   Interrupt { vector: u32(vector), level: u32(@layout.level_of(vector)) }
 }
 
-// Whether a vector is pending and unmasked.
+// Moves the offered interrupt from pending to active. Returns none if nothing is offered, which a
+// guest sees as a spurious interrupt. The offer may have changed since the caller last asked, so
+// deliver the vector that this returns.
+pub fn Processor.acknowledge(edit self) -> Acknowledged? {
+  claim never allocates
+  claim never frees
+  claim if (old self).offered() is some(offer) {
+    result is some(taken)
+      and taken.vector == offer.vector
+      and taken.processor == @number
+      and @active() == (old self).active() + [offer]
+      and every vector: Int {
+        @is_pending(vector) == (vector != offer.vector and (old self).is_pending(vector))
+      }
+  } else {
+    result is none and identical(self, old self)
+  }
+
+  claim @mask == old @mask
+
+  offer = try @offered()
+  @pending.clear(@best_rank)
+  @best_rank = @pending.first(@best_rank)
+  @stack[@depth] = offer
+  @depth += 1
+  Acknowledged { processor: @number, vector: offer.vector }
+}
+
+// Completes the most recently activated interrupt. Any other is refused, and nothing changes.
+pub fn Processor.end_of_interrupt(edit self, take interrupt: Acknowledged) -> Ending {
+  claim never allocates
+  claim never frees
+  claim (result is :done) == (old self).is_running(old interrupt)
+  claim if result is :refused(_, returned) {
+    identical(returned, old interrupt) and identical(self, old self)
+  } else {
+    @active() == (old self).active()[..old @depth - 1]
+  }
+
+  claim @has_same_pending(old self) and @mask == old @mask
+
+  if interrupt.processor != @number { return :refused(:wrong_processor, interrupt) }
+  if @running()?.vector != interrupt.vector { return :refused(:out_of_order, interrupt) }
+  Acknowledged { .. } = take interrupt
+  @depth -= 1
+  :done
+}
+
+// The claims above are written in these terms, which are never compiled.
+
+// Whether a vector is pending, is unmasked and outranks everything that's active.
 pub spec fn Processor.can_interrupt(self, vector: Int) -> Bool {
-  @is_pending(vector) and vector / @layout.vectors_per_level >= @mask
+  level = vector / @layout.vectors_per_level
+  @is_pending(vector) and level >= @mask and every entry in @active() { level > entry.level }
+}
+
+// Whether this is the processor's most recently activated interrupt.
+pub spec fn Processor.is_running(self, interrupt: Acknowledged) -> Bool {
+  interrupt.processor == @number
+    and @active().last() is some(latest)
+    and latest.vector == interrupt.vector
+}
+
+pub spec fn Processor.has_same_pending(self, other: Processor) -> Bool {
+  every vector: Int { @is_pending(vector) == other.is_pending(vector) }
 }

@@ -51,3 +51,92 @@ test "a mask that doesn't exist is refused" {
   expect processor.set_mask(each(-1, 5, Int.max_value())) fails :no_such_mask(_)
   expect processor.mask == 3
 }
+
+// A test can't fail while it holds an Acknowledged, since that would drop it.
+fn Processor.must_raise(edit self, vector: Int) -> ignorable Bool {
+  @raise(vector) catch e { panic("{e}") }
+}
+
+// Raises a vector and acknowledges it.
+fn Processor.enter(edit self, vector: Int) -> Acknowledged {
+  @must_raise(vector)
+  interrupt = @acknowledge() else panic("{vector} wasn't offered")
+  if interrupt.vector != vector { panic("{interrupt.vector} was offered in place of {vector}") }
+  interrupt
+}
+
+fn Processor.active_vectors(self) -> List<Int> { @active().map(entry => Int(entry.vector)) }
+
+fn expect_done(take ending: Ending) {
+  if take ending is :refused(reason, interrupt) { panic("{interrupt.vector} is {reason}") }
+}
+
+fn expect_refused(take ending: Ending, expected: Refusal) -> Acknowledged {
+  :refused(reason, interrupt) = take ending else panic("it wasn't refused")
+  if reason != expected { panic("it was refused as {reason}") }
+  interrupt
+}
+
+test "acknowledging moves the offer from pending to active" {
+  var processor = with_pending([12, 25])
+  interrupt = processor.acknowledge() else panic("nothing was offered")
+  expect interrupt.vector == 25 and not processor.is_pending(25)
+  expect processor.running() == Interrupt { vector: 25, level: 2 }
+  expect_done(processor.end_of_interrupt(interrupt))
+  expect processor.running() is none and processor.offered()?.vector == 12
+}
+
+test "a masked interrupt can't be acknowledged" {
+  var processor = with_pending([12])
+  processor.set_mask(2)
+  if processor.acknowledge() is some(interrupt) { panic("{interrupt.vector} was acknowledged") }
+  expect processor.is_pending(12)
+}
+
+test "only a higher level preempts, even if a lower vector of the same level is pending" {
+  var processor = new_processor()
+  interrupt = processor.enter(15)
+  for vector in [9, 10, 15, 19] { processor.must_raise(vector) }
+  expect processor.offered() is none
+  processor.must_raise(20)
+  expect processor.offered()?.vector == 20
+  expect_done(processor.end_of_interrupt(interrupt))
+}
+
+test "a vector that's raised while it's active is offered again after it ends" {
+  var processor = new_processor()
+  interrupt = processor.enter(15)
+  expect processor.must_raise(15)
+  expect processor.offered() is none
+  expect_done(processor.end_of_interrupt(interrupt))
+  expect processor.offered()?.vector == 15
+}
+
+test "a lower level can't end before the one that preempted it" {
+  var processor = new_processor()
+  low = processor.enter(5)
+  high = processor.enter(35)
+  still_active = expect_refused(processor.end_of_interrupt(low), :out_of_order)
+  expect processor.active_vectors() == [5, 35]
+  expect_done(processor.end_of_interrupt(high))
+  expect_done(processor.end_of_interrupt(still_active))
+}
+
+test "an interrupt can't end on another processor, even one that's running the same vector" {
+  var first = new_processor(0), second = new_processor(1)
+  on_first = first.enter(5)
+  on_second = second.enter(5)
+  still_active = expect_refused(second.end_of_interrupt(on_first), :wrong_processor)
+  expect second.active_vectors() == [5]
+  expect_done(first.end_of_interrupt(still_active))
+  expect_done(second.end_of_interrupt(on_second))
+}
+
+test "nesting stops at the number of levels" {
+  var processor = new_processor(), held = List<Acknowledged>()
+  for vector in [9, 19, 29, 39] { held.push(processor.enter(vector)) }
+  for vector in 0..40 { processor.must_raise(vector) }
+  expect processor.offered() is none and processor.active_vectors() == [9, 19, 29, 39]
+  held.reverse()
+  for interrupt in take held { expect_done(processor.end_of_interrupt(interrupt)) }
+}
