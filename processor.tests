@@ -140,3 +140,28 @@ test "nesting stops at the number of levels" {
   held.reverse()
   for interrupt in take held { expect_done(processor.end_of_interrupt(interrupt)) }
 }
+
+test "an interrupt that's handed back is offered again" {
+  var processor = new_processor()
+  expect_done(processor.hand_back(processor.enter(15)))
+  expect processor.running() is none and processor.offered()?.vector == 15
+}
+
+test "an interrupt that's handed back has to win arbitration again" {
+  var processor = new_processor()
+  interrupt = processor.enter(15)
+  processor.must_raise(12)
+  expect_done(processor.hand_back(interrupt))
+  expect processor.offered()?.vector == 12 and processor.is_pending(15)
+}
+
+test "a preempted interrupt can't be handed back" {
+  var processor = new_processor()
+  low = processor.enter(5)
+  high = processor.enter(35)
+  still_active = expect_refused(processor.hand_back(low), :out_of_order)
+  expect processor.active_vectors() == [5, 35] and not processor.is_pending(5)
+  expect_done(processor.hand_back(high))
+  expect_done(processor.hand_back(still_active))
+  expect processor.is_pending(5) and processor.is_pending(35)
+}
