@@ -1,23 +1,23 @@
 // How vectors are divided among priority levels, and which of two vectors goes first.
 
-// Vector numbers and counts are 32 bits wide, as they are in a guest's registers.
-pub const max_vectors = 0xffff_ffff
+// Vectors and processors have 32-bit numbers, as they do in a guest's registers.
+pub const max_count = 0xffff_ffff
 
-pub type Count = Int where 1 <= it <= max_vectors
+pub type Count = Int where 1 <= it <= max_count
 
 // Level 0 has the first `vectors_per_level` vectors, level 1 the next, and so on. A higher level is
 // more urgent.
 pub type Layout { pub readonly levels: Count, pub readonly vectors_per_level: Count }
-  where levels * vectors_per_level <= max_vectors
+  where levels * vectors_per_level <= max_count
 
-// Returns none if there would be more than `max_vectors` vectors.
-pub fn Layout.of(levels: Count, vectors_per_level: Count) -> Layout? {
-  claim (result is none) == (levels * vectors_per_level > max_vectors)
+// Returns none if there would be more than `max_count` vectors.
+internal fn Layout.of(levels: Count, vectors_per_level: Count) -> Layout? {
+  claim (result is none) == (levels * vectors_per_level > max_count)
   claim if result is some(layout) {
     layout.levels == levels and layout.vectors_per_level == vectors_per_level
   }
 
-  if levels > max_vectors / vectors_per_level { return none }
+  if levels > max_count / vectors_per_level { return none }
   Layout { levels, vectors_per_level }
 }
 
@@ -36,7 +36,7 @@ pub fn Layout.level_of(self, vector: Int) -> Int {
 // A vector's rank is its place in the order of arbitration, where rank 0 wins over all others. With
 // three levels of two, ranks 0 to 5 are vectors 4, 5, 2, 3, 0 and 1. So to arbitrate is just to
 // find the lowest rank.
-pub fn Layout.rank_of(self, vector: Int) -> Int {
+internal fn Layout.rank_of(self, vector: Int) -> Int {
   require @has_vector(vector)
   claim 0 <= result < @vector_count()
 
@@ -45,7 +45,7 @@ pub fn Layout.rank_of(self, vector: Int) -> Int {
 }
 
 // Ranking only reverses the order of the levels, so doing it again undoes it.
-pub fn Layout.vector_at(self, rank: Int) -> Int {
+internal fn Layout.vector_at(self, rank: Int) -> Int {
   require 0 <= rank < @vector_count()
   claim @has_vector(result) and @rank_of(result) == rank
 
@@ -53,7 +53,7 @@ pub fn Layout.vector_at(self, rank: Int) -> Int {
 }
 
 // Returns how many vectors are at this level or above. They have the lowest ranks.
-pub fn Layout.ranks_from_level(self, level: Int) -> Int {
+internal fn Layout.ranks_from_level(self, level: Int) -> Int {
   require 0 <= level <= @levels
   claim 0 <= result <= @vector_count()
 
@@ -67,14 +67,8 @@ pub spec fn Layout.wins_over(self, vector: Int, other: Int) -> Bool {
   level > other_level or level == other_level and vector < other
 }
 
-pub proof fn ranks_follow_arbitration(layout: Layout, vector: Int, other: Int) {
+internal proof fn ranks_follow_arbitration(layout: Layout, vector: Int, other: Int) {
   require layout.has_vector(vector), layout.has_vector(other)
   claim (layout.rank_of(vector) < layout.rank_of(other)) == layout.wins_over(vector, other)
   claim (layout.rank_of(vector) == layout.rank_of(other)) == (vector == other)
-}
-
-pub proof fn ranks_follow_levels(layout: Layout, vector: Int, level: Int) {
-  require layout.has_vector(vector), 0 <= level <= layout.levels
-  claim (layout.rank_of(vector) < layout.ranks_from_level(level))
-    == (layout.level_of(vector) >= level)
 }

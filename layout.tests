@@ -10,14 +10,14 @@ test "higher levels rank first, and lower vectors within a level" {
 }
 
 test "the largest layouts rank their first and last vectors" {
-  last = max_vectors - 1
-  expect layout_of(max_vectors, 1).rank_of(0) == last
-  expect layout_of(max_vectors, 1).rank_of(last) == 0
-  expect layout_of(1, max_vectors).rank_of(last) == last
+  last = max_count - 1
+  expect layout_of(max_count, 1).rank_of(0) == last
+  expect layout_of(max_count, 1).rank_of(last) == 0
+  expect layout_of(1, max_count).rank_of(last) == last
   expect layout_of(65_535, 65_537).rank_of(last) == 65_536
 }
 
 test "vector numbers have to fit in 32 bits" {
   expect Layout.of(65_536, 65_536) is none
-  expect Layout.of(max_vectors, max_vectors) is none
+  expect Layout.of(max_count, max_count) is none
 }

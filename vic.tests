@@ -1,0 +1,33 @@
+fn config(levels: Int, vectors_per_level: Int, processors: Int) -> Config {
+  Config { levels, vectors_per_level, processors }
+}
+
+test "a controller has the processors, levels and vectors that were asked for" {
+  controller = Controller.new(config(3, 5, 2))
+  expect controller.processor_count() == 2
+  number = each(0, 1)
+  expect controller.processor(number).number == number
+  expect controller.processor(number).layout.levels == 3
+  expect controller.processor(number).layout.vectors_per_level == 5
+}
+
+test "a bad configuration is refused" {
+  bad = each(0, -1, 1 << 32, Int.min_value(), Int.max_value())
+  expect Controller.new(config(bad, 1, 1)) fails :bad_levels
+  expect Controller.new(config(1, bad, 1)) fails :bad_vectors_per_level
+  expect Controller.new(config(1, 1, bad)) fails :bad_processors
+  expect Controller.new(config(1 << 16, 1 << 16, 1)) fails :too_many_vectors
+}
+
+test "an interrupt reaches only the processor that it was raised on" {
+  var controller = Controller.new(config(16, 16, 3))
+  controller.processor(1).raise(0x41)
+  controller.processor(2).set_mask(16)
+  expect controller.processor(0).offered() is none and controller.processor(2).offered() is none
+  expect controller.processor(1).offered() == Interrupt { vector: 0x41, level: 4 }
+}
+
+test "a processor that doesn't exist is refused" {
+  controller = Controller.new(config(1, 1, 2))
+  expect controller.processor(each(-1, 2, 1 << 32)) fails :no_such_processor(_)
+}
