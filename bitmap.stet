@@ -1,4 +1,5 @@
-// A fixed number of bits, with a fast search for the next one that's set. Only `new` allocates.
+// A fixed number of bits, with a fast search for the next one that's set. Only `new` and `list`
+// allocate.
 
 // Each word has a bit in `summary` that says whether any of its own bits is set, so a search passes
 // over 4,096 clear bits at a time.
@@ -73,6 +74,21 @@ fn Bitmap.plain_first(self) -> Int {
   var at = 0
   while at < @size and not @has(at) { at += 1 }
   at
+}
+
+// Returns the bits that are set, in order.
+pub fn Bitmap.list(self) -> List<Int> {
+  claim every at in result { @has(at) }
+
+  var found = List<Int>()
+  for index, word in @words {
+    if word == 0 { continue }
+    for at in index * 64..index * 64 + 64 {
+      if @has(at) { found.push(at) }
+    }
+  }
+
+  found
 }
 
 fn is_set(words: [u64], at: Int) -> Bool {

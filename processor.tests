@@ -165,3 +165,21 @@ test "a preempted interrupt can't be handed back" {
   expect_done(processor.hand_back(still_active))
   expect processor.is_pending(5) and processor.is_pending(35)
 }
+
+test "a snapshot shows why a guest is stuck" {
+  var processor = new_processor(7)
+  low = processor.enter(5)
+  high = processor.enter(25)
+  for vector in [3, 21, 12, 20] { processor.must_raise(vector) }
+  processor.set_mask(2) catch e { panic("{e}") }
+  expect "{processor.snapshot()}" == """
+    processor 7, mask 2
+      pending: 20 (level 2), 21 (level 2), 12 (level 1), 3 (level 0)
+      masked:  12 (level 1), 3 (level 0)
+      active:  5 (level 0), 25 (level 2)
+      offered: none
+    """
+  expect_done(processor.end_of_interrupt(high))
+  expect "{processor.snapshot()}".ends_with("offered: 20 (level 2)")
+  expect_done(processor.end_of_interrupt(low))
+}

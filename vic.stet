@@ -11,6 +11,7 @@ must not panic
 
 import ./layout { max_count }
 import ./processor
+import ./snapshot
 
 pub type Count = layout.Count
 pub type Layout = layout.Layout
@@ -20,6 +21,7 @@ pub type Acknowledged = processor.Acknowledged
 pub type Ending = processor.Ending
 pub type Refusal = processor.Refusal
 pub type RangeError = processor.RangeError
+pub type Snapshot = snapshot.Snapshot
 
 // Level 0 has the first `vectors_per_level` vectors, level 1 the next, and so on. A higher level is
 // more urgent. Processors are numbered from 0 too.
@@ -68,3 +70,6 @@ pub fn Controller.processor_count(self) -> Size { @processors.size }
 pub fn Controller.processor(self, number: Int) -> edit Processor fails RangeError {
   @processors.get(number) else fail :no_such_processor(number)
 }
+
+// Returns each processor's snapshot, in order. It allocates.
+pub fn Controller.snapshot(self) -> List<Snapshot> { @processors.map(cpu => cpu.snapshot()) }

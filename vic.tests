@@ -31,3 +31,13 @@ test "a processor that doesn't exist is refused" {
   controller = Controller.new(config(1, 1, 2))
   expect controller.processor(each(-1, 2, 1 << 32)) fails :no_such_processor(_)
 }
+
+test "a snapshot covers every processor" {
+  var controller = Controller.new(config(2, 2, 2))
+  controller.processor(1).raise(3)
+  raised = Interrupt { vector: 3, level: 1 }
+  expect controller.snapshot() == [
+    Snapshot { processor: 0, mask: 0, pending: [], masked: [], active: [], offered: none },
+    Snapshot { processor: 1, mask: 0, pending: [raised], masked: [], active: [], offered: raised },
+  ]
+}
