@@ -1,0 +1,143 @@
+// Compares the package, through its public calls, with a plain controller that's written from the
+// words of the specification.
+
+import random
+import vic { Acknowledged, Config, Controller, Interrupt, Processor, Snapshot }
+
+type Model { config: Config, pending: Set<Int> = Set(), active: List<Int> = [], mask: Int = 0 }
+
+fn Model.level(self, vector: Int) -> Int { vector / @config.vectors_per_level }
+
+// Looks at one vector at a time, from the lowest, so that only a higher level displaces the best.
+fn Model.offered(self) -> Int? {
+  var best: Int? = none
+  for vector in @pending.keys().sorted() {
+    if @level(vector) < @mask { continue }
+    if best is some(rival) and @level(vector) <= @level(rival) { continue }
+    best = vector
+  }
+
+  winner = try best
+  if @active.last() is some(running) and @level(winner) <= @level(running) { none } else { winner }
+}
+
+// One processor, the interrupts that have been acknowledged on it, and what it should look like.
+type Pair { model: Model, held: List<Acknowledged> = [] }
+
+fn Pair.raise(edit self, edit cpu: Processor, vector: Int) {
+  exists = 0 <= vector < @model.config.levels * @model.config.vectors_per_level
+  is_new = cpu.raise(vector) catch _ {
+    expect not exists
+    return
+  }
+
+  expect exists and is_new == not @model.pending.has(vector)
+  @model.pending.add(vector)
+}
+
+fn Pair.set_mask(edit self, edit cpu: Processor, mask: Int) {
+  exists = 0 <= mask <= @model.config.levels
+  cpu.set_mask(mask) catch _ {
+    expect not exists
+    return
+  }
+
+  expect exists
+  @model.mask = mask
+}
+
+fn Pair.acknowledge(edit self, edit cpu: Processor) {
+  interrupt = cpu.acknowledge() else {
+    expect @model.offered() is none
+    return
+  }
+
+  vector = Int(interrupt.vector)
+  expect @model.offered() == vector
+  _ = @model.pending.swap_remove(vector)
+  @model.active.push(vector)
+  @held.push(interrupt)
+}
+
+// Tries to end the interrupt at any position of the nest.
+fn Pair.end(edit self, edit cpu: Processor, at: Int, hands_back: Bool) {
+  is_latest = at == @model.active.size - 1
+  interrupt = @held.remove(at)
+  ending = if hands_back { cpu.hand_back(interrupt) } else { cpu.end_of_interrupt(interrupt) }
+  match take ending {
+    :done => {
+      expect is_latest
+      vector = @model.active.remove(at)
+      if hands_back { @model.pending.add(vector) }
+    }
+    :refused(reason, returned) => {
+      expect not is_latest and reason == :out_of_order
+      @held.insert(at, returned)
+    }
+  }
+}
+
+fn Pair.take_random_step(edit self, edit cpu: Processor, edit rng: random.Rng) {
+  config = @model.config
+  count = config.levels * config.vectors_per_level
+  match rng.below(10) {
+    0 | 1 => @raise(edit cpu, rng.below(count + 2) - 1)
+    // In a large layout, chance alone would seldom repeat an active vector or pick its neighbor.
+    2 => @raise(edit cpu, (rng.choice(@model.active) else 0) + rng.below(3) - 1)
+    3 => @set_mask(edit cpu, if rng.below(2) == 0 { 0 } else { rng.below(config.levels + 3) - 1 })
+    4..=6 => @acknowledge(edit cpu)
+    else => if @held.size > 0 { @end(edit cpu, rng.below(@held.size), rng.below(4) == 0) }
+  }
+}
+
+fn Model.interrupt(self, vector: Int) -> Interrupt {
+  Interrupt { vector: u32(vector), level: u32(@level(vector)) }
+}
+
+fn Model.snapshot(self, processor: u32) -> Snapshot {
+  pending = @pending.keys().sorted_by(vector => (-@level(vector), vector))
+  Snapshot {
+    processor,
+    mask: @mask,
+    pending: pending.map(vector => @interrupt(vector)),
+    masked: pending.filter(vector => @level(vector) < @mask).map(vector => @interrupt(vector)),
+    active: @active.map(vector => @interrupt(vector)),
+    offered: @offered().map(vector => @interrupt(vector)),
+  }
+}
+
+// Runs random steps on two processors, and compares both with their models after each one.
+fn compare(levels: Int, vectors_per_level: Int, seed: u32) {
+  config = Config { levels, vectors_per_level, processors: 2 }
+  var controller = Controller.new(config), rng = random.new(seed), pairs = List<Pair>()
+  for _ in 0..2 { pairs.push(Pair { model: Model { config } }) }
+  for _ in 0..300 {
+    number = rng.below(2)
+    edit cpu = controller.processor(number) catch e { panic("{e}") }
+    pairs[number].take_random_step(edit cpu, edit rng)
+    expect controller.snapshot() == [pairs[0].model.snapshot(0), pairs[1].model.snapshot(1)]
+  }
+
+  for number, pair in take pairs {
+    edit cpu = controller.processor(number) catch e { panic("{e}") }
+    pair.finish(edit cpu)
+  }
+}
+
+// Whatever the guest has done, its interrupts can all be ended, from the most recent down.
+fn Pair.finish(take self, edit cpu: Processor) {
+  while @held.size > 0 { @end(edit cpu, @held.size - 1, false) }
+  expect cpu.active().is_empty()
+  for interrupt in take @held { panic("{interrupt.vector} is still held") }
+}
+
+type Small = Int where 1 <= it <= 9
+
+test "small controllers agree with the model" (levels: Small, vectors_per_level: Small, seed: u32) {
+  compare(levels, vectors_per_level, seed)
+}
+
+test "controllers that span many words agree with the model" (seed: u32) {
+  (levels, vectors_per_level) = each((16, 16), (3, 65), (130, 1), (1, 8200), (7, 2001))
+  compare(levels, vectors_per_level, seed)
+}
