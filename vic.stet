@@ -66,9 +66,19 @@ pub fn Controller.new(config: Config) -> Controller fails ConfigError {
 
 pub fn Controller.processor_count(self) -> Size { @processors.size }
 
-// Returns the processor itself and not a copy, as in `controller.processor(0).raise(32)`.
-pub fn Controller.processor(self, number: Int) -> edit Processor fails RangeError {
-  @processors.get(number) else fail :no_such_processor(number)
+// Returns the processor itself and not a copy, or none if there's no such processor. It doesn't
+// fail instead, since its callers then couldn't claim that they never free.
+pub fn Controller.processor(self, number: Int) -> edit Processor? { @processors.get(number) }
+
+// Makes a vector pending on a processor, as `Processor.raise` does.
+pub fn Controller.raise(edit self, number: Int, vector: Int) -> ignorable Bool fails RangeError {
+  claim never allocates
+  claim never frees
+  claim succeeds == ((old self).processor(number) is some(cpu) and cpu.layout.has_vector(vector))
+  claim if succeeds { @processor(number) is some(cpu) and cpu.is_pending(vector) }
+
+  edit cpu = @processor(number) else fail :no_such_processor(number)
+  cpu.raise(vector)
 }
 
 // Returns each processor's snapshot, in order. It allocates.

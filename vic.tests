@@ -6,9 +6,10 @@ test "a controller has the processors, levels and vectors that were asked for" {
   controller = Controller.new(config(3, 5, 2))
   expect controller.processor_count() == 2
   number = each(0, 1)
-  expect controller.processor(number).number == number
-  expect controller.processor(number).layout.levels == 3
-  expect controller.processor(number).layout.vectors_per_level == 5
+  expect controller.processor(number) is some(cpu)
+    and cpu.number == number
+    and cpu.layout.levels == 3
+    and cpu.layout.vectors_per_level == 5
 }
 
 test "a bad configuration is refused" {
@@ -21,20 +22,22 @@ test "a bad configuration is refused" {
 
 test "an interrupt reaches only the processor that it was raised on" {
   var controller = Controller.new(config(16, 16, 3))
-  controller.processor(1).raise(0x41)
-  controller.processor(2).set_mask(16)
-  expect controller.processor(0).offered() is none and controller.processor(2).offered() is none
-  expect controller.processor(1).offered() == Interrupt { vector: 0x41, level: 4 }
+  controller.raise(1, 0x41)
+  if edit controller.processor(2) is some(cpu) { cpu.set_mask(16) }
+  expect controller.snapshot().map(state => state.offered)
+    == [none, Interrupt { vector: 0x41, level: 4 }, none]
 }
 
 test "a processor that doesn't exist is refused" {
-  controller = Controller.new(config(1, 1, 2))
-  expect controller.processor(each(-1, 2, 1 << 32)) fails :no_such_processor(_)
+  var controller = Controller.new(config(1, 1, 2))
+  number = each(-1, 2, 1 << 32)
+  expect controller.processor(number) is none
+  expect controller.raise(number, 0) fails :no_such_processor(_)
 }
 
 test "a snapshot covers every processor" {
   var controller = Controller.new(config(2, 2, 2))
-  controller.processor(1).raise(3)
+  controller.raise(1, 3)
   raised = Interrupt { vector: 3, level: 1 }
   expect controller.snapshot() == [
     Snapshot { processor: 0, mask: 0, pending: [], masked: [], active: [], offered: none },

@@ -113,13 +113,13 @@ fn compare(levels: Int, vectors_per_level: Int, seed: u32) {
   for _ in 0..2 { pairs.push(Pair { model: Model { config } }) }
   for _ in 0..300 {
     number = rng.below(2)
-    edit cpu = controller.processor(number) catch e { panic("{e}") }
+    edit cpu = controller.processor(number) else panic("there are two processors")
     pairs[number].take_random_step(edit cpu, edit rng)
     expect controller.snapshot() == [pairs[0].model.snapshot(0), pairs[1].model.snapshot(1)]
   }
 
   for number, pair in take pairs {
-    edit cpu = controller.processor(number) catch e { panic("{e}") }
+    edit cpu = controller.processor(number) else panic("there are two processors")
     pair.finish(edit cpu)
   }
 }
