@@ -83,3 +83,5 @@ pub fn Controller.raise(edit self, number: Int, vector: Int) -> ignorable Bool f
 
 // Returns each processor's snapshot, in order. It allocates.
 pub fn Controller.snapshot(self) -> List<Snapshot> { @processors.map(cpu => cpu.snapshot()) }
+
+internal fn Controller.into_processors(take self) -> List<Processor> { take @processors }
