@@ -1,0 +1,110 @@
+// A toy hypervisor with one guest, which plays back a list of the guest's exits. A disk interrupt
+// is preempted by a timer, and the guest then tries to end the two in the wrong order.
+
+import vic { Acknowledged, Config, Controller, Processor }
+
+const keyboard = 0x21
+const disk = 0x50
+const timer = 0xe0
+
+// Why the guest stopped running.
+type Exit =
+  | device_raised(Int)
+  | guest_set_mask(Int)
+  | guest_acknowledged
+  | guest_ended(Int)
+  // The guest exited again before this vector could be delivered.
+  | delivery_failed(Int)
+
+type Outcome = ok | delivered(u32) | spurious | not_active | out_of_order
+
+// `held` keeps each acknowledged interrupt from one exit to the next. It has a slot for each
+// vector, which is enough because no vector is active twice.
+fn handle_exit(edit cpu: Processor, edit held: [Acknowledged?], exit: Exit) -> Outcome {
+  claim never allocates
+  claim never frees
+
+  match exit {
+    :device_raised(vector) => cpu.raise(vector)
+    :guest_set_mask(mask) => cpu.set_mask(mask)
+    :guest_acknowledged => {
+      interrupt = cpu.acknowledge() else return :spurious
+      vector = interrupt.vector
+      hold(edit held, interrupt)
+      return :delivered(vector)
+    }
+    :guest_ended(vector) | :delivery_failed(vector) => {
+      // The guest can name any number at all.
+      edit slot = held.get(vector) else return :not_active
+      interrupt = slot.take() else return :not_active
+      ending = if exit is :guest_ended(_) {
+        cpu.end_of_interrupt(interrupt)
+      } else {
+        cpu.hand_back(interrupt)
+      }
+
+      if take ending is :refused(_, still_active) {
+        hold(edit held, still_active)
+        return :out_of_order
+      }
+    }
+  }
+
+  :ok
+}
+
+fn hold(edit held: [Acknowledged?], take interrupt: Acknowledged) {
+  vector = interrupt.vector
+  if replace(edit held[vector], interrupt) is some(other) {
+    panic("{other.vector} is active twice")
+  }
+}
+
+fn play(edit cpu: Processor, edit held: [Acknowledged?], exits: [Exit]) {
+  for exit in exits {
+    outcome = handle_exit(edit cpu, edit held, exit) catch e {
+      Console.print("{exit} was ignored, since {e}")
+      continue
+    }
+
+    // This is where the guest is entered again.
+    offer = if cpu.offered() is some(offer) { "{offer.vector}" } else { "nothing" }
+    Console.print("{"{exit}".pad_end(22)}{"{outcome}".pad_end(16)}offering {offer}")
+  }
+}
+
+fn main() {
+  var controller = Controller.new(Config { levels: 16, vectors_per_level: 16, processors: 1 })
+  edit cpu = controller.processor(0) else panic("there is one processor")
+  var held = List<Acknowledged?>()
+  for _ in 0..cpu.layout.vector_count() { held.push(none) }
+
+  play(edit cpu, edit held, [
+    :guest_set_mask(3),
+    :device_raised(keyboard),
+    :device_raised(disk),
+    :guest_acknowledged,
+    :device_raised(timer),
+    :guest_acknowledged,
+    :delivery_failed(timer),
+    :guest_acknowledged,
+    :guest_ended(disk),
+    :guest_ended(keyboard),
+  ])
+
+  Console.print("\n{cpu.snapshot()}\n")
+  play(edit cpu, edit held, [
+    :guest_ended(timer),
+    :guest_set_mask(0),
+    :guest_ended(disk),
+    :guest_acknowledged,
+  ])
+
+  // The guest is shut down inside a handler. Whatever is held has to be ended, the most recent
+  // first.
+  while cpu.running() is some(running) { play(edit cpu, edit held, [:guest_ended(running.vector)]) }
+
+  for slot in take held {
+    if take slot is some(interrupt) { panic("{interrupt.vector} is held but not active") }
+  }
+}

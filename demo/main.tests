@@ -1,0 +1,46 @@
+import system { FakeLog, FakeStdout }
+
+test "the guest can't end the disk's interrupt before the timer's" {
+  var stdout = FakeStdout.new()
+  code = with Console = edit stdout, Log = FakeLog.new() { main() }
+  expect code == 0
+  expect stdout.out.utf8_lossy().trim_end() == """
+    guest_set_mask(3)     ok              offering nothing
+    device_raised(33)     ok              offering nothing
+    device_raised(80)     ok              offering 80
+    guest_acknowledged    delivered(80)   offering nothing
+    device_raised(224)    ok              offering 224
+    guest_acknowledged    delivered(224)  offering nothing
+    delivery_failed(224)  ok              offering 224
+    guest_acknowledged    delivered(224)  offering nothing
+    guest_ended(80)       out_of_order    offering nothing
+    guest_ended(33)       not_active      offering nothing
+
+    processor 0, mask 3
+      pending: 33 (level 2)
+      masked:  33 (level 2)
+      active:  80 (level 5), 224 (level 14)
+      offered: none
+
+    guest_ended(224)      ok              offering nothing
+    guest_set_mask(0)     ok              offering nothing
+    guest_ended(80)       ok              offering 33
+    guest_acknowledged    delivered(33)   offering nothing
+    guest_ended(33)       ok              offering nothing
+    """
+}
+
+test "numbers that the guest makes up are refused" {
+  var controller = Controller.new(Config { levels: 2, vectors_per_level: 2, processors: 1 })
+  edit cpu = controller.processor(0) else panic("there is one processor")
+  var held = List<Acknowledged?>()
+  for _ in 0..4 { held.push(none) }
+  for exit in [Exit.guest_ended(-1), :guest_ended(3), :guest_ended(4), :delivery_failed(4)] {
+    outcome = handle_exit(edit cpu, edit held, exit) catch e { panic("{e}") }
+    expect outcome == :not_active
+  }
+
+  for slot in take held {
+    if take slot is some(interrupt) { panic("{interrupt.vector} is held") }
+  }
+}
