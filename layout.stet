@@ -52,6 +52,14 @@ internal fn Layout.vector_at(self, rank: Int) -> Int {
   @rank_of(rank)
 }
 
+// Returns the level of the vector at this rank. It shares its division with `vector_at`.
+internal fn Layout.level_at(self, rank: Int) -> Int {
+  require 0 <= rank < @vector_count()
+  claim result == @level_of(@vector_at(rank))
+
+  @levels - 1 - @level_of(rank)
+}
+
 // Returns how many vectors are at this level or above. They have the lowest ranks.
 internal fn Layout.ranks_from_level(self, level: Int) -> Int {
   require 0 <= level <= @levels

@@ -6,6 +6,7 @@ test "higher levels rank first, and lower vectors within a level" {
   layout = layout_of(3, 2)
   expect List.filled_by(6, rank => layout.vector_at(rank)) == [4, 5, 2, 3, 0, 1]
   expect List.filled_by(6, vector => layout.level_of(vector)) == [0, 0, 1, 1, 2, 2]
+  expect List.filled_by(6, rank => layout.level_at(rank)) == [2, 2, 1, 1, 0, 0]
   expect List.filled_by(4, level => layout.ranks_from_level(level)) == [6, 4, 2, 0]
 }
 
