@@ -19,3 +19,9 @@
    one that's acknowledged has to be completed or handed back.
 5. Entering and leaving the guest never allocates, frees or panics, whatever numbers the guest gives.
 6. What happens on one virtual processor never changes another.
+
+## Other rules
+- A vector that's raised while it's active is both pending and active, and is offered again once it
+  has ended. If it's handed back instead, the two count as one.
+- The mask only holds back offers. An active interrupt can still end after its level is masked.
+- A snapshot lists the most urgent pending interrupt first, and the most recent active one last.

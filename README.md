@@ -1,3 +1,117 @@
 # vic
 
-A virtual interrupt controller for small hypervisors, as a Stet package. SPEC.md describes it.
+A virtual interrupt controller for small hypervisors, as a Stet package. For each virtual processor
+it offers the most urgent pending interrupt, tracks the nested active ones, and makes them end in
+order. It allocates its memory once, so entering and leaving a guest never touches the heap.
+
+Add it to a program with `stet add PATH/TO/THIS/FOLDER acme/vic`, under any scope that you like.
+
+```stet
+import acme/vic { Config, Controller }
+
+fn main() {
+  var controller = Controller.new(Config { levels: 16, vectors_per_level: 16, processors: 4 })
+  controller.raise(0, 0x21)  // Vector 33 is at level 2.
+  controller.raise(0, 0x50)  // Vector 80 is at level 5.
+
+  edit cpu = controller.processor(0) else panic("there are four processors")
+  cpu.set_mask(3)
+  while cpu.acknowledge() is some(interrupt) {
+    Console.print("the guest handles vector {interrupt.vector}")
+    match cpu.end_of_interrupt(interrupt) {
+      :done => {}
+      :refused(_, other) => panic("nothing preempted {other.vector}")
+    }
+  }
+
+  Console.print("{cpu.snapshot()}")
+}
+```
+```
+the guest handles vector 80
+processor 0, mask 3
+  pending: 33 (level 2)
+  masked:  33 (level 2)
+  active:  none
+  offered: none
+```
+
+A real guest ends its interrupts on later exits, and can't be trusted to name the right ones.
+demo/main.stet is a toy hypervisor that handles both, and is the place to start. Build and run it
+with `stet build demo/main.stet -o tmp/demo && tmp/demo`.
+
+## Calls
+Level 0 has the first `vectors_per_level` vectors, level 1 the next, and so on. **A higher level is
+more urgent.** A number that's out of range fails with a `RangeError`, and changes nothing.
+
+| On a `Processor` | What it does |
+|-|-|
+| `raise(vector)` | Makes the vector pending. Returns false if it already was, and the two then count as one. |
+| `set_mask(mask)` | Holds back the levels below `mask`. 0 masks nothing, and `levels` masks everything. |
+| `offered()` | Returns the interrupt that the guest should take, if any. Call it on guest entry. |
+| `acknowledge()` | Makes the offered interrupt active and returns an `Acknowledged`, or returns none. |
+| `end_of_interrupt(interrupt)` | Completes it if it's the most recently activated. Otherwise refuses, and returns it. |
+| `hand_back(interrupt)` | The same, but makes it pending again, for one that never reached the guest. |
+| `running()`, `active()`, `is_pending(vector)` | Read the state. |
+| `snapshot()` | Copies the pending, masked and active state. It allocates. A `Controller` has one too. |
+
+A program that drops, reuses or forges an `Acknowledged` doesn't compile. One names its processor
+but not its controller, so if you run several machines, keep each one's interrupts to itself.
+
+## Several cores
+To let devices and other processors raise interrupts from any thread, share the controller. The
+`Processors` port has the calls above, apart from `running`, `active` and `is_pending`, and each takes
+a processor's number first.
+
+```stet
+import acme/vic { Config, Controller }
+import acme/vic/multicore { Processors }
+import cores
+
+fn main() {
+  controller = Controller.new(Config { levels: 16, vectors_per_level: 16, processors: 4 })
+  with Processors = multicore.share(controller) {
+    cores.each(4, number => { _ = Processors.raise((number + 1) % 4, 0xf0) })
+    Console.print("{Processors.snapshot(0)}")
+  }
+}
+```
+
+Each call holds its processor's lock, so it can wait for another core's call on that processor,
+including a `snapshot`. Past 128 processors, two may share a lock. Waking a processor that's in its
+guest is your job: after a raise, see whether `offered` has something.
+
+## Speed and size
+These times are from bench/main.stet, on one x86-64 core with no locks.
+
+| Levels × vectors in each | `offered` | Raise, offer, acknowledge and end |
+|-|-:|-:|
+| 16 × 16 | 5 ns | 17 ns |
+| 256 × 256 | 6 ns | 24 ns |
+| 1,024 × 1,024 | 5 ns | 105 ns |
+
+`acknowledge` reads up to one word for every 4,096 vectors, and the other calls on that path take
+constant time. When four cores do nothing but interrupt each other, a shared call takes about 300 ns.
+
+There can be up to 2^32 − 1 vectors, and as many processors. Each processor takes about a bit for
+each vector and 8 bytes for each level, and a configuration that doesn't fit in memory can end the
+process. The system may only map a large one's pages when they're first used, so lock your memory if
+a page fault would be too long a pause.
+
+## What's proved and what's tested
+Proved of a processor, for every configuration and every order of calls:
+- The offer is the pending, unmasked interrupt of the highest level, with ties going to the lower
+  vector. There's an offer exactly when such an interrupt outranks everything that's active.
+- An interrupt ends, or is handed back, exactly when it's the most recently activated one on that
+  processor. A refusal changes nothing.
+- No vector is active twice, and nesting is never deeper than the number of levels.
+- Only a raise or a hand-back makes a vector pending, and only acknowledging it takes that away.
+- The word-at-a-time search for the next pending vector finds what a vector-by-vector one does.
+- Raising, masking, offering, acknowledging, ending and handing back never allocate, free, panic or
+  loop forever. On a `Controller`, they leave the other processors alone.
+
+Only tested:
+- What a snapshot holds, and the reason that comes with a refusal. Random runs are compared with a
+  plain model in tests/model.tests.
+- That the `Processors` port passes each call to the right processor, and that cores which race lose
+  no interrupt. Its calls are checked not to allocate or free, apart from `snapshot`.
