@@ -79,16 +79,38 @@ fn Bitmap.plain_first(self) -> Int {
 // Returns the bits that are set, in order.
 pub fn Bitmap.list(self) -> List<Int> {
   claim every at in result { @has(at) }
+  claim every at in 0..@size {
+    if @has(at) { result.has(at) }
+  }
+
+  claim is_rising(result)
 
   var found = List<Int>()
   for index, word in @words {
+    invariant @lists_below(found, index * 64)
+
     if word == 0 { continue }
     for at in index * 64..index * 64 + 64 {
+      invariant @lists_below(found, at)
+
       if @has(at) { found.push(at) }
     }
   }
 
   found
+}
+
+// Whether a list has just the set bits that come before `end`, in order.
+spec fn Bitmap.lists_below(self, list: [Int], end: Int) -> Bool {
+  is_rising(list) and (every at in list { at < end and @has(at) }) and every at in 0..end {
+    if @has(at) { list.has(at) }
+  }
+}
+
+spec fn is_rising(list: [Int]) -> Bool {
+  every later in 0..list.size {
+    every earlier in 0..later { list[earlier] < list[later] }
+  }
 }
 
 fn is_set(words: [u64], at: Int) -> Bool {

@@ -82,6 +82,11 @@ pub fn Controller.raise(edit self, number: Int, vector: Int) -> ignorable Bool f
 }
 
 // Returns each processor's snapshot, in order. It allocates.
-pub fn Controller.snapshot(self) -> List<Snapshot> { @processors.map(cpu => cpu.snapshot()) }
+pub fn Controller.snapshot(self) -> List<Snapshot> {
+  claim result.size == @processors.size
+  claim every number, cpu in @processors { cpu.is_shown_by(result[number]) }
+
+  @processors.map(cpu => cpu.snapshot())
+}
 
 internal fn Controller.into_processors(take self) -> List<Processor> { take @processors }
