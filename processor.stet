@@ -98,15 +98,11 @@ pub fn Processor.running(self) -> Interrupt? {
 pub fn Processor.raise(edit self, vector: Int) -> ignorable Bool fails RangeError {
   claim never allocates
   claim never frees
-  claim fails == not @layout.has_vector(vector)
-  claim if fails { identical(self, old self) } else { result == not (old self).is_pending(vector) }
-  claim if succeeds {
-    every other: Int {
-      @is_pending(other) == (other == vector or (old self).is_pending(other))
-    }
+  claim if @layout.has_vector(vector) {
+    succeeds and @is_after_raise(old self, vector, result)
+  } else {
+    fails :no_such_vector(vector) and identical(self, old self)
   }
-
-  claim @mask == old @mask and @active() == (old self).active()
 
   if not @layout.has_vector(vector) { fail :no_such_vector(vector) }
   @make_pending(vector)
@@ -293,6 +289,16 @@ pub spec fn Processor.is_running(self, interrupt: Acknowledged) -> Bool {
 
 pub spec fn Processor.has_same_pending(self, other: Processor) -> Bool {
   every vector: Int { @is_pending(vector) == other.is_pending(vector) }
+}
+
+// Whether this is what a raise makes of `before`, with `is_new` as its result.
+pub spec fn Processor.is_after_raise(self, before: Processor, vector: Int, is_new: Bool) -> Bool {
+  is_new == not before.is_pending(vector)
+    and @mask == before.mask
+    and @active() == before.active()
+    and every other: Int {
+      @is_pending(other) == (other == vector or before.is_pending(other))
+    }
 }
 
 // Whether a snapshot holds this processor's state, with nothing left out, added or repeated.

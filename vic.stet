@@ -74,8 +74,17 @@ pub fn Controller.processor(self, number: Int) -> edit Processor? { @processors.
 pub fn Controller.raise(edit self, number: Int, vector: Int) -> ignorable Bool fails RangeError {
   claim never allocates
   claim never frees
-  claim succeeds == ((old self).processor(number) is some(cpu) and cpu.layout.has_vector(vector))
-  claim if succeeds { @processor(number) is some(cpu) and cpu.is_pending(vector) }
+  claim @is_same_apart_from(number, old self)
+  claim if fails { identical(self, old self) }
+  claim if (old self).processor(number) is some(before) {
+    if 0 <= vector < before.layout.levels * before.layout.vectors_per_level {
+      succeeds and @processors[number].is_after_raise(before, vector, result)
+    } else {
+      fails :no_such_vector(vector)
+    }
+  } else {
+    fails :no_such_processor(number)
+  }
 
   edit cpu = @processor(number) else fail :no_such_processor(number)
   cpu.raise(vector)
@@ -90,3 +99,10 @@ pub fn Controller.snapshot(self) -> List<Snapshot> {
 }
 
 internal fn Controller.into_processors(take self) -> List<Processor> { take @processors }
+
+// Whether every processor but one is just as it was.
+pub spec fn Controller.is_same_apart_from(self, number: Int, before: Controller) -> Bool {
+  @processors.size == before.processors.size and every other, cpu in @processors {
+    other == number or identical(cpu, before.processors[other])
+  }
+}

@@ -28,6 +28,14 @@ test "an interrupt reaches only the processor that it was raised on" {
     == [none, Interrupt { vector: 0x41, level: 4 }, none]
 }
 
+test "a raise says whether the vector is newly pending on that processor" {
+  var controller = Controller.new(config(2, 2, 2))
+  expect controller.raise(0, 3)
+  expect not controller.raise(0, 3)
+  expect controller.raise(1, 3)
+  expect controller.raise(0, 4) fails :no_such_vector(4)
+}
+
 test "a processor that doesn't exist is refused" {
   var controller = Controller.new(config(1, 1, 2))
   number = each(-1, 2, 1 << 32)
