@@ -5,6 +5,8 @@ it offers the most urgent pending interrupt, tracks the nested active ones, and 
 order. It allocates its memory once, so entering and leaving a guest never touches the heap.
 
 Add it to a program with `stet add PATH/TO/THIS/FOLDER acme/vic`, under any scope that you like.
+Then write `may use tasks` below its entry in package.stet. It starts no task, and only needs that
+grant so that `Controller.new` can get an id that no other controller has.
 
 ```stet
 import acme/vic { Config, Controller }
@@ -55,8 +57,8 @@ more urgent.** A number that's out of range fails with a `RangeError`, and chang
 | `running()`, `active()`, `is_pending(vector)` | Read the state. |
 | `snapshot()` | Copies the pending, masked and active state. It allocates. A `Controller` has one too. |
 
-A program that drops, reuses or forges an `Acknowledged` doesn't compile. One names its processor
-but not its controller, so if you run several machines, keep each one's interrupts to itself.
+A program that drops, reuses or forges an `Acknowledged` doesn't compile. Any processor but its own
+refuses it as `:wrong_processor`, even one with the same number in another controller.
 
 ## Several cores
 To let devices and other processors raise interrupts from any thread, share the controller. The

@@ -1,8 +1,12 @@
 // The interrupt state of one virtual processor.
 
+import tasks
 import ./bitmap { Bitmap }
 import ./layout { Layout, ranks_follow_arbitration }
 import ./snapshot { Snapshot }
+
+// Tells controllers apart. Nothing waits on it. It's a Notify because no two of those are equal.
+internal type ControllerId = tasks.Notify
 
 pub data Interrupt { vector: u32, level: u32 }
 
@@ -20,16 +24,22 @@ RangeError is Shown {
 }
 
 // An active interrupt. It can't be copied or dropped, so its holder has to pass it to either
-// `end_of_interrupt` or `hand_back`. Give it only to the controller that it came from, since it
-// doesn't say which that was.
-pub unique type Acknowledged { pub readonly processor: u32, pub readonly vector: u32 } must finish
+// `end_of_interrupt` or `hand_back`.
+pub unique type Acknowledged {
+  controller_id: ControllerId,
+  pub readonly processor: u32,
+  pub readonly vector: u32,
+} must finish
 
 // If an interrupt can't end yet, it's still active, so the caller gets it back.
 pub type Ending = done | refused(Refusal, Acknowledged)
+
+// Another controller's processor is the wrong one, even if it has the same number.
 pub type Refusal = out_of_order | wrong_processor
 
 // It's unique because an interrupt that was raised on a copy would be lost.
 pub unique type Processor {
+  internal readonly controller_id: ControllerId,
   pub readonly number: u32,
   pub readonly layout: Layout,
   // The levels below this one are masked. So 0 masks nothing, and `layout.levels` masks everything.
@@ -62,15 +72,19 @@ pub unique type Processor {
     every outer in 0..inner { @stack[outer].level < @stack[inner].level }
   }
 
-  claim every pub method { @number == old @number and @layout == old @layout }
+  claim every pub method {
+    @controller_id == old @controller_id and @number == old @number and @layout == old @layout
+  }
 
-internal fn Processor.new(number: u32, layout: Layout) -> Processor {
+internal fn Processor.new(controller_id: ControllerId, number: u32, layout: Layout) -> Processor {
+  claim result.controller_id == controller_id
   claim result.number == number and result.layout == layout and result.mask == 0
   claim every vector: Int { not result.is_pending(vector) }
   claim result.active().is_empty()
 
   count = layout.vector_count()
   Processor {
+    controller_id,
     number,
     layout,
     pending: Bitmap.new(u32(count)),
@@ -174,7 +188,7 @@ pub fn Processor.acknowledge(edit self) -> Acknowledged? {
   claim if (old self).offered() is some(offer) {
     result is some(taken)
       and taken.vector == offer.vector
-      and taken.processor == @number
+      and @is_owner_of(taken)
       and @active() == (old self).active() + [offer]
       and every vector: Int {
         @is_pending(vector) == (vector != offer.vector and (old self).is_pending(vector))
@@ -190,7 +204,7 @@ pub fn Processor.acknowledge(edit self) -> Acknowledged? {
   @best_rank = @pending.first(@best_rank)
   @stack[@depth] = offer
   @depth += 1
-  Acknowledged { processor: @number, vector: offer.vector }
+  Acknowledged { controller_id: @controller_id, processor: @number, vector: offer.vector }
 }
 
 // Completes the most recently activated interrupt. Any other is refused, and nothing changes.
@@ -206,7 +220,10 @@ pub fn Processor.end_of_interrupt(edit self, take interrupt: Acknowledged) -> En
 
   claim @has_same_pending(old self) and @mask == old @mask
 
-  if interrupt.processor != @number { return :refused(:wrong_processor, interrupt) }
+  if interrupt.controller_id != @controller_id or interrupt.processor != @number {
+    return :refused(:wrong_processor, interrupt)
+  }
+
   if @running()?.vector != interrupt.vector { return :refused(:out_of_order, interrupt) }
   Acknowledged { .. } = take interrupt
   @depth -= 1
@@ -280,11 +297,14 @@ pub spec fn Processor.can_interrupt(self, vector: Int) -> Bool {
   @is_pending(vector) and level >= @mask and every entry in @active() { level > entry.level }
 }
 
+// Whether an interrupt was acknowledged on this processor of this controller.
+pub spec fn Processor.is_owner_of(self, interrupt: Acknowledged) -> Bool {
+  interrupt.controller_id == @controller_id and interrupt.processor == @number
+}
+
 // Whether this is the processor's most recently activated interrupt.
 pub spec fn Processor.is_running(self, interrupt: Acknowledged) -> Bool {
-  interrupt.processor == @number
-    and @active().last() is some(latest)
-    and latest.vector == interrupt.vector
+  @is_owner_of(interrupt) and @active().last() is some(latest) and latest.vector == interrupt.vector
 }
 
 pub spec fn Processor.has_same_pending(self, other: Processor) -> Bool {

@@ -1,6 +1,8 @@
+import tasks
+
 // Four levels of ten, so that a vector's first digit is its level.
 fn new_processor(number: u32 = 0) -> Processor {
-  Processor.new(number, Layout.of(4, 10) else panic("the layout is too large"))
+  Processor.new(tasks.Notify.new(), number, Layout.of(4, 10) else panic("the layout is too large"))
 }
 
 fn with_pending(vectors: [Int]) -> Processor {
@@ -123,7 +125,7 @@ test "a lower level can't end before the one that preempted it" {
 }
 
 test "an interrupt can't end on another processor, even one that's running the same vector" {
-  var first = new_processor(0), second = new_processor(1)
+  var first = new_processor(0), second = Processor.new(first.controller_id, 1, first.layout)
   on_first = first.enter(5)
   on_second = second.enter(5)
   still_active = expect_refused(second.end_of_interrupt(on_first), :wrong_processor)

@@ -2,6 +2,10 @@ fn config(levels: Int, vectors_per_level: Int, processors: Int) -> Config {
   Config { levels, vectors_per_level, processors }
 }
 
+fn expect_done(take ending: Ending) {
+  if take ending is :refused(reason, interrupt) { panic("{interrupt.vector} is {reason}") }
+}
+
 test "a controller has the processors, levels and vectors that were asked for" {
   controller = Controller.new(config(3, 5, 2))
   expect controller.processor_count() == 2
@@ -41,6 +45,28 @@ test "a processor that doesn't exist is refused" {
   number = each(-1, 2, 1 << 32)
   expect controller.processor(number) is none
   expect controller.raise(number, 0) fails :no_such_processor(_)
+}
+
+test "an interrupt can't end on another controller, even one that's running the same vector" {
+  hands_back = each(false, true)
+  var first = Controller.new(config(2, 4, 1)), second = Controller.new(config(2, 4, 1))
+  first.raise(0, 5)
+  second.raise(0, 5)
+  edit first_cpu = first.processor(0) else panic("there is one processor")
+  edit second_cpu = second.processor(0) else panic("there is one processor")
+  on_first = first_cpu.acknowledge() else panic("nothing was offered")
+  on_second = second_cpu.acknowledge() else panic("nothing was offered")
+  before = second_cpu.snapshot()
+  ending = if hands_back {
+    second_cpu.hand_back(on_first)
+  } else {
+    second_cpu.end_of_interrupt(on_first)
+  }
+
+  :refused(reason, returned) = take ending else panic("it wasn't refused")
+  expect reason == :wrong_processor and second_cpu.snapshot() == before
+  expect_done(first_cpu.end_of_interrupt(returned))
+  expect_done(second_cpu.end_of_interrupt(on_second))
 }
 
 test "a snapshot covers every processor" {
