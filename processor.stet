@@ -141,9 +141,11 @@ fn Processor.make_pending(edit self, vector: Int) -> ignorable Bool {
 pub fn Processor.set_mask(edit self, mask: Int) fails RangeError {
   claim never allocates
   claim never frees
-  claim fails == not (0 <= mask <= @layout.levels)
-  claim @mask == if succeeds { mask } else { old @mask }
-  claim @has_same_pending(old self) and @active() == (old self).active()
+  claim if 0 <= mask <= @layout.levels {
+    succeeds and @is_after_set_mask(old self, mask)
+  } else {
+    fails :no_such_mask(mask) and identical(self, old self)
+  }
 
   if not 0 <= mask <= @layout.levels { fail :no_such_mask(mask) }
   @mask = mask
@@ -185,19 +187,7 @@ fn Processor.interrupt_at(self, rank: Int) -> Interrupt {
 pub fn Processor.acknowledge(edit self) -> Acknowledged? {
   claim never allocates
   claim never frees
-  claim if (old self).offered() is some(offer) {
-    result is some(taken)
-      and taken.vector == offer.vector
-      and @is_owner_of(taken)
-      and @active() == (old self).active() + [offer]
-      and every vector: Int {
-        @is_pending(vector) == (vector != offer.vector and (old self).is_pending(vector))
-      }
-  } else {
-    result is none and identical(self, old self)
-  }
-
-  claim @mask == old @mask
+  claim @is_after_acknowledge(old self, result)
 
   offer = try @offered()
   @pending.clear(@best_rank)
@@ -211,14 +201,7 @@ pub fn Processor.acknowledge(edit self) -> Acknowledged? {
 pub fn Processor.end_of_interrupt(edit self, take interrupt: Acknowledged) -> Ending {
   claim never allocates
   claim never frees
-  claim (result is :done) == (old self).is_running(old interrupt)
-  claim if result is :refused(_, returned) {
-    identical(returned, old interrupt) and identical(self, old self)
-  } else {
-    @active() == (old self).active()[..old @depth - 1]
-  }
-
-  claim @has_same_pending(old self) and @mask == old @mask
+  claim @is_after_end_of_interrupt(old self, old interrupt, result)
 
   if interrupt.controller_id != @controller_id or interrupt.processor != @number {
     return :refused(:wrong_processor, interrupt)
@@ -235,16 +218,7 @@ pub fn Processor.end_of_interrupt(edit self, take interrupt: Acknowledged) -> En
 pub fn Processor.hand_back(edit self, take interrupt: Acknowledged) -> Ending {
   claim never allocates
   claim never frees
-  claim (result is :done) == (old self).is_running(old interrupt)
-  claim if result is :refused(_, returned) {
-    identical(returned, old interrupt) and identical(self, old self)
-  } else {
-    @active() == (old self).active()[..old @depth - 1] and every vector: Int {
-      @is_pending(vector) == (vector == old interrupt.vector or (old self).is_pending(vector))
-    }
-  }
-
-  claim @mask == old @mask
+  claim @is_after_hand_back(old self, old interrupt, result)
 
   vector = interrupt.vector
   ending = @end_of_interrupt(interrupt)
@@ -311,14 +285,10 @@ pub spec fn Processor.has_same_pending(self, other: Processor) -> Bool {
   every vector: Int { @is_pending(vector) == other.is_pending(vector) }
 }
 
-// Whether this is what a raise makes of `before`, with `is_new` as its result.
-pub spec fn Processor.is_after_raise(self, before: Processor, vector: Int, is_new: Bool) -> Bool {
-  is_new == not before.is_pending(vector)
-    and @mask == before.mask
-    and @active() == before.active()
-    and every other: Int {
-      @is_pending(other) == (other == vector or before.is_pending(other))
-    }
+spec fn Processor.has_same_pending_plus(self, other: Processor, added: Int) -> Bool {
+  every vector: Int {
+    @is_pending(vector) == (vector == added or other.is_pending(vector))
+  }
 }
 
 // Whether a snapshot holds this processor's state, with nothing left out, added or repeated.
@@ -344,4 +314,71 @@ pub spec fn Processor.is_pending_list(self, list: [Interrupt]) -> Bool {
     and every later in 0..list.size {
       every earlier in 0..later { @layout.wins_over(list[earlier].vector, list[later].vector) }
     }
+}
+
+// Each of these says whether a processor is what one call should make of `before`, and whether that
+// call gave the right result.
+
+pub spec fn Processor.is_after_raise(self, before: Processor, vector: Int, is_new: Bool) -> Bool {
+  is_new == not before.is_pending(vector)
+    and @has_same_pending_plus(before, vector)
+    and @mask == before.mask
+    and @active() == before.active()
+}
+
+pub spec fn Processor.is_after_set_mask(self, before: Processor, mask: Int) -> Bool {
+  @mask == mask and @has_same_pending(before) and @active() == before.active()
+}
+
+pub spec fn Processor.is_after_acknowledge(self, before: Processor, taken: Acknowledged?) -> Bool {
+  offer = before.offered() else return taken is none and identical(self, before)
+  taken is some(interrupt)
+    and interrupt.vector == offer.vector
+    and @is_owner_of(interrupt)
+    and @mask == before.mask
+    and @active() == before.active() + [offer]
+    and every vector: Int {
+      @is_pending(vector) == (vector != offer.vector and before.is_pending(vector))
+    }
+}
+
+pub spec fn Processor.is_after_end_of_interrupt(
+  self,
+  before: Processor,
+  interrupt: Acknowledged,
+  ending: Ending,
+) -> Bool {
+  if not before.is_running(interrupt) { return @is_after_refusal(before, interrupt, ending) }
+  ending is :done
+    and @has_same_pending(before)
+    and @mask == before.mask
+    and @active() == before.active()[..before.active().size - 1]
+}
+
+pub spec fn Processor.is_after_hand_back(
+  self,
+  before: Processor,
+  interrupt: Acknowledged,
+  ending: Ending,
+) -> Bool {
+  if not before.is_running(interrupt) { return @is_after_refusal(before, interrupt, ending) }
+  ending is :done
+    and @has_same_pending_plus(before, interrupt.vector)
+    and @mask == before.mask
+    and @active() == before.active()[..before.active().size - 1]
+}
+
+spec fn Processor.is_after_refusal(
+  self,
+  before: Processor,
+  interrupt: Acknowledged,
+  ending: Ending,
+) -> Bool {
+  reason: Refusal = if before.is_owner_of(interrupt) { :out_of_order } else { :wrong_processor }
+  identical(self, before) and is_refusal(ending, reason, interrupt)
+}
+
+// Whether an ending gives this interrupt back, for this reason.
+pub spec fn is_refusal(ending: Ending, reason: Refusal, interrupt: Acknowledged) -> Bool {
+  ending is :refused(given, returned) and given == reason and identical(returned, interrupt)
 }
