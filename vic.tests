@@ -6,6 +6,21 @@ fn expect_done(take ending: Ending) {
   if take ending is :refused(reason, interrupt) { panic("{interrupt.vector} is {reason}") }
 }
 
+// Raises a vector and acknowledges it. It can't fail, since its caller may hold another interrupt.
+fn Controller.enter(edit self, number: Int, vector: Int) -> Acknowledged {
+  @raise(number, vector) catch e { panic("{e}") }
+  (@acknowledge(number) catch e { panic("{e}") }) else panic("nothing was offered")
+}
+
+fn Controller.end(
+  edit self,
+  number: Int,
+  take interrupt: Acknowledged,
+  hands_back: Bool,
+) -> Ending {
+  if hands_back { @hand_back(number, interrupt) } else { @end_of_interrupt(number, interrupt) }
+}
+
 test "a controller has the processors, levels and vectors that were asked for" {
   controller = Controller.new(config(3, 5, 2))
   expect controller.processor_count() == 2
@@ -27,7 +42,8 @@ test "a bad configuration is refused" {
 test "an interrupt reaches only the processor that it was raised on" {
   var controller = Controller.new(config(16, 16, 3))
   controller.raise(1, 0x41)
-  if edit controller.processor(2) is some(cpu) { cpu.set_mask(16) }
+  controller.set_mask(2, 16)
+  expect controller.offered(0) is none and controller.offered(1)?.vector == 0x41
   expect controller.snapshot().map(state => state.offered)
     == [none, Interrupt { vector: 0x41, level: 4 }, none]
 }
@@ -45,28 +61,29 @@ test "a processor that doesn't exist is refused" {
   number = each(-1, 2, 1 << 32)
   expect controller.processor(number) is none
   expect controller.raise(number, 0) fails :no_such_processor(_)
+  expect controller.set_mask(number, 0) fails :no_such_processor(_)
+  expect controller.offered(number) fails :no_such_processor(_)
+}
+
+test "an interrupt ends only under its own processor's number" {
+  var controller = Controller.new(config(2, 4, 2))
+  interrupt = controller.enter(0, 5)
+  ending = controller.end(each(-1, 1, 2), interrupt, hands_back: each(false, true))
+  :refused(reason, returned) = take ending else panic("it wasn't refused")
+  expect reason == :wrong_processor
+  expect_done(controller.end_of_interrupt(0, returned))
 }
 
 test "an interrupt can't end on another controller, even one that's running the same vector" {
-  hands_back = each(false, true)
   var first = Controller.new(config(2, 4, 1)), second = Controller.new(config(2, 4, 1))
-  first.raise(0, 5)
-  second.raise(0, 5)
-  edit first_cpu = first.processor(0) else panic("there is one processor")
-  edit second_cpu = second.processor(0) else panic("there is one processor")
-  on_first = first_cpu.acknowledge() else panic("nothing was offered")
-  on_second = second_cpu.acknowledge() else panic("nothing was offered")
-  before = second_cpu.snapshot()
-  ending = if hands_back {
-    second_cpu.hand_back(on_first)
-  } else {
-    second_cpu.end_of_interrupt(on_first)
-  }
-
+  on_first = first.enter(0, 5)
+  on_second = second.enter(0, 5)
+  before = second.snapshot()
+  ending = second.end(0, on_first, hands_back: each(false, true))
   :refused(reason, returned) = take ending else panic("it wasn't refused")
-  expect reason == :wrong_processor and second_cpu.snapshot() == before
-  expect_done(first_cpu.end_of_interrupt(returned))
-  expect_done(second_cpu.end_of_interrupt(on_second))
+  expect reason == :wrong_processor and second.snapshot() == before
+  expect_done(first.end_of_interrupt(0, returned))
+  expect_done(second.end_of_interrupt(0, on_second))
 }
 
 test "a snapshot covers every processor" {

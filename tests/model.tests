@@ -2,7 +2,7 @@
 // words of the specification.
 
 import random
-import vic { Acknowledged, Config, Controller, Interrupt, Processor, Snapshot }
+import vic { Acknowledged, Config, Controller, Interrupt, Snapshot }
 
 type Model { config: Config, pending: Set<Int> = Set(), active: List<Int> = [], mask: Int = 0 }
 
@@ -22,11 +22,11 @@ fn Model.offered(self) -> Int? {
 }
 
 // One processor, the interrupts that have been acknowledged on it, and what it should look like.
-type Pair { model: Model, held: List<Acknowledged> = [] }
+type Pair { number: Int, model: Model, held: List<Acknowledged> = [] }
 
-fn Pair.raise(edit self, edit cpu: Processor, vector: Int) {
+fn Pair.raise(edit self, edit controller: Controller, vector: Int) {
   exists = 0 <= vector < @model.config.levels * @model.config.vectors_per_level
-  is_new = cpu.raise(vector) catch _ {
+  is_new = controller.raise(@number, vector) catch _ {
     expect not exists
     return
   }
@@ -35,9 +35,9 @@ fn Pair.raise(edit self, edit cpu: Processor, vector: Int) {
   @model.pending.add(vector)
 }
 
-fn Pair.set_mask(edit self, edit cpu: Processor, mask: Int) {
+fn Pair.set_mask(edit self, edit controller: Controller, mask: Int) {
   exists = 0 <= mask <= @model.config.levels
-  cpu.set_mask(mask) catch _ {
+  controller.set_mask(@number, mask) catch _ {
     expect not exists
     return
   }
@@ -46,8 +46,9 @@ fn Pair.set_mask(edit self, edit cpu: Processor, mask: Int) {
   @model.mask = mask
 }
 
-fn Pair.acknowledge(edit self, edit cpu: Processor) {
-  interrupt = cpu.acknowledge() else {
+fn Pair.acknowledge(edit self, edit controller: Controller) {
+  taken = controller.acknowledge(@number) catch e { panic("{e}") }
+  interrupt = take taken else {
     expect @model.offered() is none
     return
   }
@@ -60,10 +61,15 @@ fn Pair.acknowledge(edit self, edit cpu: Processor) {
 }
 
 // Tries to end the interrupt at any position of the nest.
-fn Pair.end(edit self, edit cpu: Processor, at: Int, hands_back: Bool) {
+fn Pair.end(edit self, edit controller: Controller, at: Int, hands_back: Bool) {
   is_latest = at == @model.active.size - 1
   interrupt = @held.remove(at)
-  ending = if hands_back { cpu.hand_back(interrupt) } else { cpu.end_of_interrupt(interrupt) }
+  ending = if hands_back {
+    controller.hand_back(@number, interrupt)
+  } else {
+    controller.end_of_interrupt(@number, interrupt)
+  }
+
   match take ending {
     :done => {
       expect is_latest
@@ -77,16 +83,21 @@ fn Pair.end(edit self, edit cpu: Processor, at: Int, hands_back: Bool) {
   }
 }
 
-fn Pair.take_random_step(edit self, edit cpu: Processor, edit rng: random.Rng) {
+fn Pair.take_random_step(edit self, edit controller: Controller, edit rng: random.Rng) {
   config = @model.config
   count = config.levels * config.vectors_per_level
   match rng.below(10) {
-    0 | 1 => @raise(edit cpu, rng.below(count + 2) - 1)
+    0 | 1 => @raise(edit controller, rng.below(count + 2) - 1)
     // In a large layout, chance alone would seldom repeat an active vector or pick its neighbor.
-    2 => @raise(edit cpu, (rng.choice(@model.active) else 0) + rng.below(3) - 1)
-    3 => @set_mask(edit cpu, if rng.below(2) == 0 { 0 } else { rng.below(config.levels + 3) - 1 })
-    4..=6 => @acknowledge(edit cpu)
-    else => if @held.size > 0 { @end(edit cpu, rng.below(@held.size), rng.below(4) == 0) }
+    2 => @raise(edit controller, (rng.choice(@model.active) else 0) + rng.below(3) - 1)
+    3 => @set_mask(
+      edit controller,
+      if rng.below(2) == 0 { 0 } else { rng.below(config.levels + 3) - 1 },
+    )
+    4..=6 => @acknowledge(edit controller)
+    else => if @held.size > 0 {
+      @end(edit controller, rng.below(@held.size), rng.below(4) == 0)
+    }
   }
 }
 
@@ -110,24 +121,20 @@ fn Model.snapshot(self, processor: u32) -> Snapshot {
 fn compare(levels: Int, vectors_per_level: Int, seed: u32) {
   config = Config { levels, vectors_per_level, processors: 2 }
   var controller = Controller.new(config), rng = random.new(seed), pairs = List<Pair>()
-  for _ in 0..2 { pairs.push(Pair { model: Model { config } }) }
+  for number in 0..2 { pairs.push(Pair { number, model: Model { config } }) }
   for _ in 0..300 {
     number = rng.below(2)
-    edit cpu = controller.processor(number) else panic("there are two processors")
-    pairs[number].take_random_step(edit cpu, edit rng)
+    pairs[number].take_random_step(edit controller, edit rng)
     expect controller.snapshot() == [pairs[0].model.snapshot(0), pairs[1].model.snapshot(1)]
   }
 
-  for number, pair in take pairs {
-    edit cpu = controller.processor(number) else panic("there are two processors")
-    pair.finish(edit cpu)
-  }
+  for pair in take pairs { pair.finish(edit controller) }
 }
 
 // Whatever the guest has done, its interrupts can all be ended, from the most recent down.
-fn Pair.finish(take self, edit cpu: Processor) {
-  while @held.size > 0 { @end(edit cpu, @held.size - 1, false) }
-  expect cpu.active().is_empty()
+fn Pair.finish(take self, edit controller: Controller) {
+  while @held.size > 0 { @end(edit controller, @held.size - 1, false) }
+  expect controller.processor(@number) is some(cpu) and cpu.active().is_empty()
   for interrupt in take @held { panic("{interrupt.vector} is still held") }
 }
 
