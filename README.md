@@ -16,17 +16,16 @@ fn main() {
   controller.raise(0, 0x21)  // Vector 33 is at level 2.
   controller.raise(0, 0x50)  // Vector 80 is at level 5.
 
-  edit cpu = controller.processor(0) else panic("there are four processors")
-  cpu.set_mask(3)
-  while cpu.acknowledge() is some(interrupt) {
+  controller.set_mask(0, 3)
+  while controller.acknowledge(0) is some(interrupt) {
     Console.print("the guest handles vector {interrupt.vector}")
-    match cpu.end_of_interrupt(interrupt) {
+    match controller.end_of_interrupt(0, interrupt) {
       :done => {}
       :refused(_, other) => panic("nothing preempted {other.vector}")
     }
   }
 
-  Console.print("{cpu.snapshot()}")
+  Console.print("{controller.snapshot()[0]}")
 }
 ```
 ```
@@ -44,26 +43,28 @@ with `stet build demo/main.stet -o tmp/demo && tmp/demo`.
 
 ## Calls
 Level 0 has the first `vectors_per_level` vectors, level 1 the next, and so on. **A higher level is
-more urgent.** A number that's out of range fails with a `RangeError`, and changes nothing.
+more urgent.** `n` is a processor's number. A number that's out of range changes nothing, and fails
+with a `RangeError`, except that `processor` returns none and the two calls that end an interrupt
+refuse it.
 
-| On a `Processor` | What it does |
+| On a `Controller` | What it does |
 |-|-|
-| `raise(vector)` | Makes the vector pending. Returns false if it already was, and the two then count as one. |
-| `set_mask(mask)` | Holds back the levels below `mask`. 0 masks nothing, and `levels` masks everything. |
-| `offered()` | Returns the interrupt that the guest should take, if any. Call it on guest entry. |
-| `acknowledge()` | Makes the offered interrupt active and returns an `Acknowledged`, or returns none. |
-| `end_of_interrupt(interrupt)` | Completes it if it's the most recently activated. Otherwise refuses, and returns it. |
-| `hand_back(interrupt)` | The same, but makes it pending again, for one that never reached the guest. |
-| `running()`, `active()`, `is_pending(vector)` | Read the state. |
-| `snapshot()` | Copies the pending, masked and active state. It allocates. A `Controller` has one too. |
+| `raise(n, vector)` | Makes the vector pending. Returns false if it already was, and the two then count as one. |
+| `set_mask(n, mask)` | Holds back the levels below `mask`. 0 masks nothing, and `levels` masks everything. |
+| `offered(n)` | Returns the interrupt that the guest should take, if any. Call it on guest entry. |
+| `acknowledge(n)` | Makes the offered interrupt active and returns an `Acknowledged`, or returns none. |
+| `end_of_interrupt(n, interrupt)` | Completes it if it's the most recently activated. Otherwise refuses, and returns it. |
+| `hand_back(n, interrupt)` | The same, but makes it pending again, for one that never reached the guest. |
+| `processor(n)` | Returns the processor to read, by `mask`, `running()`, `active()`, `is_pending(vector)` or `snapshot()`. |
+| `snapshot()` | Copies each processor's pending, masked and active state. It allocates. |
 
 A program that drops, reuses or forges an `Acknowledged` doesn't compile. Any processor but its own
 refuses it as `:wrong_processor`, even one with the same number in another controller.
 
 ## Several cores
 To let devices and other processors raise interrupts from any thread, share the controller. The
-`Processors` port has the calls above, apart from `running`, `active` and `is_pending`, and each takes
-a processor's number first.
+`Processors` port has the calls above, apart from `processor`, and its `snapshot` takes a
+processor's number.
 
 ```stet
 import acme/vic { Config, Controller }

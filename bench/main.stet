@@ -2,7 +2,7 @@
 // arguments.
 
 import random
-import vic { Config, Controller, Ending, Processor }
+import vic { Config, Controller, Ending }
 import extra/timing
 
 fn expect_done(take ending: Ending) {
@@ -11,11 +11,11 @@ fn expect_done(take ending: Ending) {
 
 // One interrupt's whole life. Nothing else is pending, so the search for the next one runs to the
 // end of the bitmap, which is its worst case.
-fn deliver(edit cpu: Processor, vector: Int) -> u32 {
-  cpu.raise(vector)
-  offer = cpu.offered() else panic("nothing was offered")
-  interrupt = cpu.acknowledge() else panic("nothing was acknowledged")
-  expect_done(cpu.end_of_interrupt(interrupt))
+fn deliver(edit controller: Controller, vector: Int) -> u32 {
+  controller.raise(0, vector)
+  offer = controller.offered(0) else panic("nothing was offered")
+  interrupt = controller.acknowledge(0) else panic("nothing was acknowledged")
+  expect_done(controller.end_of_interrupt(0, interrupt))
   offer.vector
 }
 
@@ -28,9 +28,8 @@ fn time_layout(levels: Int, vectors_per_level: Int) {
   numbers = timing.inputs([0, 1])
   controller.raise(1, 0)
   report = timing.run((edit bench) => {
-    bench.time("offered", numbers, number => controller.processor(number)?.offered())
-    edit cpu = controller.processor(0) else panic("there are two processors")
-    bench.time("whole interrupt", vectors, vector => deliver(edit cpu, vector))
+    bench.time("offered", numbers, number => controller.offered(number))
+    bench.time("whole interrupt", vectors, vector => deliver(edit controller, vector))
   })
 
   Console.print("{levels} levels of {vectors_per_level}\n{report.text()}\n")

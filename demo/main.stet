@@ -1,7 +1,10 @@
 // A toy hypervisor with one guest, which plays back a list of the guest's exits. A disk interrupt
 // is preempted by a timer, and the guest then tries to end the two in the wrong order.
 
-import vic { Acknowledged, Config, Controller, Processor }
+import vic { Acknowledged, Config, Controller }
+
+// The number of the guest's one processor.
+const cpu = 0
 
 const keyboard = 0x21
 const disk = 0x50
@@ -20,15 +23,15 @@ type Outcome = ok | delivered(u32) | spurious | not_active | out_of_order
 
 // `held` keeps each acknowledged interrupt from one exit to the next. It has a slot for each
 // vector, which is enough because no vector is active twice.
-fn handle_exit(edit cpu: Processor, edit held: [Acknowledged?], exit: Exit) -> Outcome {
+fn handle_exit(edit controller: Controller, edit held: [Acknowledged?], exit: Exit) -> Outcome {
   claim never allocates
   claim never frees
 
   match exit {
-    :device_raised(vector) => cpu.raise(vector)
-    :guest_set_mask(mask) => cpu.set_mask(mask)
+    :device_raised(vector) => controller.raise(cpu, vector)
+    :guest_set_mask(mask) => controller.set_mask(cpu, mask)
     :guest_acknowledged => {
-      interrupt = cpu.acknowledge() else return :spurious
+      interrupt = controller.acknowledge(cpu) else return :spurious
       vector = interrupt.vector
       hold(edit held, interrupt)
       return :delivered(vector)
@@ -38,9 +41,9 @@ fn handle_exit(edit cpu: Processor, edit held: [Acknowledged?], exit: Exit) -> O
       edit slot = held.get(vector) else return :not_active
       interrupt = slot.take() else return :not_active
       ending = if exit is :guest_ended(_) {
-        cpu.end_of_interrupt(interrupt)
+        controller.end_of_interrupt(cpu, interrupt)
       } else {
-        cpu.hand_back(interrupt)
+        controller.hand_back(cpu, interrupt)
       }
 
       if take ending is :refused(_, still_active) {
@@ -60,26 +63,26 @@ fn hold(edit held: [Acknowledged?], take interrupt: Acknowledged) {
   }
 }
 
-fn play(edit cpu: Processor, edit held: [Acknowledged?], exits: [Exit]) {
+fn play(edit controller: Controller, edit held: [Acknowledged?], exits: [Exit]) {
   for exit in exits {
-    outcome = handle_exit(edit cpu, edit held, exit) catch e {
+    outcome = handle_exit(edit controller, edit held, exit) catch e {
       Console.print("{exit} was ignored, since {e}")
       continue
     }
 
     // This is where the guest is entered again.
-    offer = if cpu.offered() is some(offer) { "{offer.vector}" } else { "nothing" }
+    offered = controller.offered(cpu) catch e { panic("{e}") }
+    offer = if offered is some(offer) { "{offer.vector}" } else { "nothing" }
     Console.print("{"{exit}".pad_end(22)}{"{outcome}".pad_end(16)}offering {offer}")
   }
 }
 
 fn main() {
   var controller = Controller.new(Config { levels: 16, vectors_per_level: 16, processors: 1 })
-  edit cpu = controller.processor(0) else panic("there is one processor")
   var held = List<Acknowledged?>()
-  for _ in 0..cpu.layout.vector_count() { held.push(none) }
+  for _ in 0..controller.layout.vector_count() { held.push(none) }
 
-  play(edit cpu, edit held, [
+  play(edit controller, edit held, [
     :guest_set_mask(3),
     :device_raised(keyboard),
     :device_raised(disk),
@@ -92,8 +95,8 @@ fn main() {
     :guest_ended(keyboard),
   ])
 
-  Console.print("\n{cpu.snapshot()}\n")
-  play(edit cpu, edit held, [
+  Console.print("\n{controller.snapshot()[cpu]}\n")
+  play(edit controller, edit held, [
     :guest_ended(timer),
     :guest_set_mask(0),
     :guest_ended(disk),
@@ -102,7 +105,9 @@ fn main() {
 
   // The guest is shut down inside a handler. Whatever is held has to be ended, the most recent
   // first.
-  while cpu.running() is some(running) { play(edit cpu, edit held, [:guest_ended(running.vector)]) }
+  while controller.processor(cpu)?.running() is some(running) {
+    play(edit controller, edit held, [:guest_ended(running.vector)])
+  }
 
   for slot in take held {
     if take slot is some(interrupt) { panic("{interrupt.vector} is held but not active") }

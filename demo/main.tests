@@ -32,11 +32,10 @@ test "the guest can't end the disk's interrupt before the timer's" {
 
 test "numbers that the guest makes up are refused" {
   var controller = Controller.new(Config { levels: 2, vectors_per_level: 2, processors: 1 })
-  edit cpu = controller.processor(0) else panic("there is one processor")
   var held = List<Acknowledged?>()
   for _ in 0..4 { held.push(none) }
   for exit in [Exit.guest_ended(-1), :guest_ended(3), :guest_ended(4), :delivery_failed(4)] {
-    outcome = handle_exit(edit cpu, edit held, exit) catch e { panic("{e}") }
+    outcome = handle_exit(edit controller, edit held, exit) catch e { panic("{e}") }
     expect outcome == :not_active
   }
 

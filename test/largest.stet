@@ -1,17 +1,17 @@
 // Runs the most vectors that a configuration allows, a very deep nest and a great many processors.
 
-import vic { Acknowledged, Config, Controller, Ending, Processor }
+import vic { Acknowledged, Config, Controller, Ending }
 
 fn expect_done(take ending: Ending) {
   if take ending is :refused(reason, interrupt) { panic("{interrupt.vector} is {reason}") }
 }
 
 // Ends every pending interrupt, and returns their vectors in the order that they were offered.
-fn drain(edit cpu: Processor) -> List<u32> {
+fn drain(edit controller: Controller) -> List<u32> {
   var order = List<u32>()
-  while cpu.acknowledge() is some(interrupt) {
+  while controller.acknowledge(0) is some(interrupt) {
     order.push(interrupt.vector)
-    expect_done(cpu.end_of_interrupt(interrupt))
+    expect_done(controller.end_of_interrupt(0, interrupt))
   }
 
   order
@@ -20,26 +20,28 @@ fn drain(edit cpu: Processor) -> List<u32> {
 fn most_vectors() {
   config = Config { levels: 65_535, vectors_per_level: 65_537, processors: 1 }
   var controller = Controller.new(config)
-  edit cpu = controller.processor(0) else panic("there is one processor")
   in_order: List<u32> = [0xfffe_fffe, 0xffff_fffe, 0x8000_0000, 0, 65_536]
-  for vector in reverse in_order { cpu.raise(vector) }
-  if cpu.snapshot().pending.map(interrupt => interrupt.vector) != in_order { panic("bad snapshot") }
-  if drain(edit cpu) != in_order { panic("they were offered in the wrong order") }
+  for vector in reverse in_order { controller.raise(0, vector) }
+  if controller.snapshot()[0].pending.map(interrupt => interrupt.vector) != in_order {
+    panic("bad snapshot")
+  }
+
+  if drain(edit controller) != in_order { panic("they were offered in the wrong order") }
 }
 
 fn deep_nest() {
   levels = 1_000_000
   var controller = Controller.new(Config { levels, vectors_per_level: 1, processors: 1 })
-  edit cpu = controller.processor(0) else panic("there is one processor")
   var held = List<Acknowledged>()
   for vector in 0..levels {
-    cpu.raise(vector) catch e { panic("{e}") }
-    held.push(cpu.acknowledge() else panic("{vector} didn't preempt"))
+    controller.raise(0, vector) catch e { panic("{e}") }
+    taken = controller.acknowledge(0) catch e { panic("{e}") }
+    held.push(take taken else panic("{vector} didn't preempt"))
   }
 
-  if cpu.snapshot().active.size != levels { panic("the nest has the wrong depth") }
+  if controller.snapshot()[0].active.size != levels { panic("the nest has the wrong depth") }
   held.reverse()
-  for interrupt in take held { expect_done(cpu.end_of_interrupt(interrupt)) }
+  for interrupt in take held { expect_done(controller.end_of_interrupt(0, interrupt)) }
 }
 
 fn many_processors() {

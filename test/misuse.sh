@@ -19,7 +19,6 @@ fn finish(take ending: vic.Ending) {
 fn main() {
   config = vic.Config { levels: 2, vectors_per_level: 2, processors: 2 }
   var controller = vic.Controller.new(config)
-  edit cpu = controller.processor(0) else return
 $(cat)
 }
 END
@@ -41,48 +40,55 @@ refuses() {
 }
 
 accepts "completing an interrupt" <<'END'
-  interrupt = cpu.acknowledge() else return
-  finish(cpu.end_of_interrupt(interrupt))
+  interrupt = controller.acknowledge(0) else return
+  finish(controller.end_of_interrupt(0, interrupt))
 END
 
 refuses "dropping an interrupt" not-finished <<'END'
-  interrupt = cpu.acknowledge() else return
+  interrupt = controller.acknowledge(0) else return
   Console.print("{interrupt.vector}")
 END
 
 refuses "dropping an interrupt when another call fails" not-finished <<'END'
-  interrupt = cpu.acknowledge() else return
-  cpu.set_mask(1)
-  finish(cpu.end_of_interrupt(interrupt))
+  interrupt = controller.acknowledge(0) else return
+  controller.set_mask(0, 1)
+  finish(controller.end_of_interrupt(0, interrupt))
 END
 
 refuses "dropping an interrupt whose end was refused" not-finished <<'END'
-  interrupt = cpu.acknowledge() else return
-  _ = cpu.end_of_interrupt(interrupt)
+  interrupt = controller.acknowledge(0) else return
+  _ = controller.end_of_interrupt(0, interrupt)
 END
 
 refuses "taking an interrupt apart in place of ending it" not-yours <<'END'
-  interrupt = cpu.acknowledge() else return
+  interrupt = controller.acknowledge(0) else return
   vic.Acknowledged { .. } = take interrupt
 END
 
 refuses "ending an interrupt twice" use-after-move <<'END'
-  interrupt = cpu.acknowledge() else return
-  finish(cpu.end_of_interrupt(interrupt))
-  finish(cpu.hand_back(interrupt))
+  interrupt = controller.acknowledge(0) else return
+  finish(controller.end_of_interrupt(0, interrupt))
+  finish(controller.hand_back(0, interrupt))
 END
 
 refuses "forging an interrupt" private-field <<'END'
-  finish(cpu.end_of_interrupt(vic.Acknowledged { processor: 0, vector: 1 }))
+  finish(controller.end_of_interrupt(0, vic.Acknowledged { processor: 0, vector: 1 }))
 END
 
 refuses "changing an interrupt's vector" private-field <<'END'
-  var interrupt = cpu.acknowledge() else return
+  var interrupt = controller.acknowledge(0) else return
   interrupt.vector = 1
-  finish(cpu.end_of_interrupt(interrupt))
+  finish(controller.end_of_interrupt(0, interrupt))
 END
 
 refuses "copying a controller" unmet-trait <<'END'
   var other = copy controller
   other.raise(0, 1)
+END
+
+refuses "swapping two controllers' processors" not-a-place <<'END'
+  var other = vic.Controller.new(config)
+  edit ours = controller.processor(0) else return
+  edit theirs = other.processor(1) else return
+  swap(edit ours, edit theirs)
 END
