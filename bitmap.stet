@@ -1,9 +1,9 @@
-// A fixed number of bits, with a fast search for the next one that's set. Only `new` and `list`
+// A fixed number of bits, with a fast search for the next one that's set. Only `new` and `list_set`
 // allocate.
 
 // Each word has a bit in `summary` that says whether any of its own bits is set, so a search passes
 // over 4,096 clear bits at a time.
-pub type Bitmap { pub readonly size: Size, words: List<u64>, summary: List<u64> }
+pub type Bitmap { pub readonly size: Size, pub readonly words: List<u64>, summary: List<u64> }
   where words.size == (size + 63) / 64 and summary.size == (words.size + 63) / 64
   claim every at in @size..@words.size * 64 { not is_set(@words, at) }
   claim every at in 0..@summary.size * 64 {
@@ -76,35 +76,41 @@ fn Bitmap.plain_first(self) -> Int {
   at
 }
 
-// Returns the bits that are set, in order.
-pub fn Bitmap.list(self) -> List<Int> {
-  claim every at in result { @has(at) }
-  claim every at in 0..@size {
-    if @has(at) { result.has(at) }
+// Returns the bits that are set, in order. It takes a Bitmap's size and words, which may be a copy.
+pub fn list_set(size: Size, words: [u64]) -> List<Int> {
+  claim every at in result { has_bit(size, words, at) }
+  claim every at in 0..size {
+    if has_bit(size, words, at) { result.has(at) }
   }
 
   claim is_rising(result)
 
   var found = List<Int>()
-  for index, word in @words {
-    invariant @lists_below(found, index * 64)
+  for index, word in words {
+    invariant lists_below(size, words, found, index * 64)
 
     if word == 0 { continue }
     for at in index * 64..index * 64 + 64 {
-      invariant @lists_below(found, at)
+      invariant lists_below(size, words, found, at)
 
-      if @has(at) { found.push(at) }
+      if at < size and is_set(words, at) { found.push(at) }
     }
   }
 
   found
 }
 
+pub spec fn has_bit(size: Size, words: [u64], at: Int) -> Bool {
+  0 <= at < size and words.get(at / 64) is some(word) and (word >> (at % 64)) & 1 == 1
+}
+
 // Whether a list has just the set bits that come before `end`, in order.
-spec fn Bitmap.lists_below(self, list: [Int], end: Int) -> Bool {
-  is_rising(list) and (every at in list { at < end and @has(at) }) and every at in 0..end {
-    if @has(at) { list.has(at) }
-  }
+spec fn lists_below(size: Size, words: [u64], list: [Int], end: Int) -> Bool {
+  is_rising(list)
+    and (every at in list { at < end and has_bit(size, words, at) })
+    and every at in 0..end {
+      if has_bit(size, words, at) { list.has(at) }
+    }
 }
 
 spec fn is_rising(list: [Int]) -> Bool {

@@ -19,7 +19,7 @@ test "bits are found on each side of a word's and a group's edge" {
   edges = [0, 63, 64, 127, 4095, 4096, 4159, 4160, 8191, 12_288, 12_289]
   var bitmap = Bitmap.new(12_290)
   for at in reverse edges { bitmap.set(at) }
-  expect bitmap.list() == edges
+  expect list_set(bitmap.size, bitmap.words) == edges
   expect drain(edit bitmap) == edges
   expect edges.all(at => not bitmap.has(at))
 }
@@ -36,6 +36,6 @@ test "it agrees with a Set" (changes: List<(Bool, u16)>) {
     }
   }
 
-  expect bitmap.list() == model.keys().sorted()
+  expect list_set(bitmap.size, bitmap.words) == model.keys().sorted()
   expect drain(edit bitmap) == model.keys().sorted()
 }

@@ -4,7 +4,7 @@
 import tasks
 import ./bitmap { Bitmap }
 import ./layout { Layout, ranks_follow_arbitration }
-import ./snapshot { Snapshot }
+import ./snapshot { Outline, Snapshot }
 
 // Tells controllers apart. Nothing waits on it. It's a Notify because no two of those are equal.
 internal type ControllerId = tasks.Notify
@@ -173,13 +173,13 @@ pub fn Processor.offered(self) -> Interrupt? {
   }
 
   if @best_rank >= @layout.ranks_from_level(lowest_level) { return none }
-  @interrupt_at(@best_rank)
+  interrupt_at(@layout, @best_rank)
 }
 
-fn Processor.interrupt_at(self, rank: Int) -> Interrupt {
-  require 0 <= rank < @layout.vector_count()
+internal fn interrupt_at(layout: Layout, rank: Int) -> Interrupt {
+  require 0 <= rank < layout.vector_count()
 
-  Interrupt { vector: u32(@layout.vector_at(rank)), level: u32(@layout.level_at(rank)) }
+  Interrupt { vector: u32(layout.vector_at(rank)), level: u32(layout.level_at(rank)) }
 }
 
 // Moves the offered interrupt from pending to active. Returns none if nothing is offered, which a
@@ -231,37 +231,23 @@ internal fn Processor.hand_back(edit self, take interrupt: Acknowledged) -> Endi
 pub fn Processor.snapshot(self) -> Snapshot {
   claim @is_shown_by(result)
 
-  pending = @pending_list()
-  Snapshot {
-    processor: @number,
-    mask: @mask,
-    masked: pending.filter(interrupt => interrupt.level < @mask),
-    pending,
-    active: copy @active(),
-    offered: @offered(),
-  }
+  @outline().snapshot(@pending.words, @stack)
 }
 
-fn Processor.pending_list(self) -> List<Interrupt> {
-  claim @is_pending_list(result)
+// Copies all that a snapshot needs into buffers that are already allocated. Returns none if they
+// were made for another layout.
+internal fn Processor.copy_to(self, edit words: [u64], edit stack: [Interrupt]) -> Outline? {
+  claim never allocates
+  claim never frees
 
-  ranks = @pending.list()
-  list = ranks.map(rank => @interrupt_at(rank))
-  prove every at in 0..list.size {
-    @layout.has_vector(list[at].vector) and @layout.rank_of(list[at].vector) == ranks[at]
-  }
+  if words.size != @pending.words.size or stack.size != @stack.size { return none }
+  words.copy_from(@pending.words)
+  stack[..@depth].copy_from(@active())
+  @outline()
+}
 
-  prove every vector: Int {
-    if @is_pending(vector) {
-      any entry in list { entry.vector == vector }
-    }
-  } by {
-    if ranks.find(@layout.rank_of(vector)) is some(at) {
-      ranks_follow_arbitration(@layout, vector, list[at].vector)
-    }
-  }
-
-  list
+fn Processor.outline(self) -> Outline {
+  Outline { processor: @number, layout: @layout, mask: @mask, depth: @depth, offered: @offered() }
 }
 
 // The claims above are written in these terms, which are never compiled.
