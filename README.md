@@ -63,8 +63,8 @@ refuses it as `:wrong_processor`, even one with the same number in another contr
 
 ## Several cores
 To let devices and other processors raise interrupts from any thread, share the controller. The
-`Processors` port has the calls above, apart from `processor`, and its `snapshot` takes a
-processor's number.
+`Processors` port has the calls above, apart from `processor` and `snapshot`. To take a snapshot,
+call `multicore.snapshot(n)`.
 
 ```stet
 import acme/vic { Config, Controller }
@@ -75,14 +75,16 @@ fn main() {
   controller = Controller.new(Config { levels: 16, vectors_per_level: 16, processors: 4 })
   with Processors = multicore.share(controller) {
     cores.each(4, number => { _ = Processors.raise((number + 1) % 4, 0xf0) })
-    Console.print("{Processors.snapshot(0)}")
+    Console.print("{multicore.snapshot(0)}")
   }
 }
 ```
 
-Each call holds its processor's lock, so it can wait for another core's call on that processor,
-including a `snapshot`. Past 128 processors, two may share a lock. Waking a processor that's in its
-guest is your job: after a raise, see whether `offered` has something.
+Each call holds its processor's lock, so it can wait for another core's call on that processor.
+None of them allocates or frees while it holds the lock. A snapshot holds it only to copy a bit for
+each vector and 8 bytes for each active interrupt, into memory that it allocated beforehand. Past 128
+processors, two may share a lock. Waking a processor that's in its guest is your job: after a raise,
+see whether `offered` has something.
 
 ## Speed and size
 These times are from bench/main.stet, on one x86-64 core with no locks.
@@ -117,4 +119,4 @@ Only tested:
 - What a snapshot holds, and the reason that comes with a refusal. Random runs are compared with a
   plain model in tests/model.tests.
 - That the `Processors` port passes each call to the right processor, and that cores which race lose
-  no interrupt. Its calls are checked not to allocate or free, apart from `snapshot`.
+  no interrupt. Its calls are checked not to allocate or free.

@@ -2,31 +2,36 @@
 //
 //     with Processors = multicore.share(controller) { cores.each(4, number => run_guest(number)) }
 //
-// Each operation of `Processors` takes a processor's number, and then does what that Processor's
-// method does. It holds that processor's lock for just the one call.
+// Each operation of `Processors` takes a processor's number, and then does what Controller's method
+// of that name does. It holds that processor's lock for just the one call.
 
 pub module
 
 must not panic
 
-import ./vic { Acknowledged, Controller, Ending, Interrupt, Processor, RangeError, Snapshot }
-
-pub locked port Processors = SharedProcessor {
-  raise,
-  set_mask,
-  offered,
-  acknowledge,
-  end_of_interrupt,
-  hand_back,
-  snapshot,
+import ./snapshot { Buffers, Outline }
+import ./vic {
+  Acknowledged, Controller, Ending, Interrupt, Layout, Processor, RangeError, Snapshot,
 }
 
-pub unique type SharedProcessor { cpu: Processor }
+pub locked port Processors = SharedProcessor
+
+// Its pub and internal methods run under the processor's lock. A guest's entry can wait for any of
+// them, so none may allocate or free, even if it's only for debugging.
+pub unique port type SharedProcessor { cpu: Processor }
 
 pub fn share(take controller: Controller) -> List<SharedProcessor> {
   var all = List<SharedProcessor>()
   for cpu in take controller.into_processors() { all.push(SharedProcessor { cpu }) }
   all
+}
+
+// Returns a processor's state as it was at one moment. It isn't an operation of the port, because
+// it allocates. It holds the lock just to copy that state into buffers that it made beforehand.
+pub fn snapshot(number: Int) -> Snapshot fails RangeError uses Processors {
+  var buffers = Buffers.new(Processors.layout(number))
+  outline = Processors.copy_to(number, edit buffers.words, edit buffers.stack)
+  outline.snapshot(buffers.words, buffers.stack)
 }
 
 // A port picks from its list modulo the size. Without this test, a call for a processor that
@@ -35,7 +40,7 @@ fn SharedProcessor.check_number(self, number: Int) fails RangeError {
   if number != @cpu.number { fail :no_such_processor(number) }
 }
 
-fn SharedProcessor.raise(edit self, number: Int, vector: Int) -> Bool fails RangeError {
+pub fn SharedProcessor.raise(edit self, number: Int, vector: Int) -> Bool fails RangeError {
   claim never allocates
   claim never frees
 
@@ -43,7 +48,7 @@ fn SharedProcessor.raise(edit self, number: Int, vector: Int) -> Bool fails Rang
   @cpu.raise(vector)
 }
 
-fn SharedProcessor.set_mask(edit self, number: Int, mask: Int) fails RangeError {
+pub fn SharedProcessor.set_mask(edit self, number: Int, mask: Int) fails RangeError {
   claim never allocates
   claim never frees
 
@@ -51,7 +56,7 @@ fn SharedProcessor.set_mask(edit self, number: Int, mask: Int) fails RangeError 
   @cpu.set_mask(mask)
 }
 
-fn SharedProcessor.offered(self, number: Int) -> Interrupt? fails RangeError {
+pub fn SharedProcessor.offered(self, number: Int) -> Interrupt? fails RangeError {
   claim never allocates
   claim never frees
 
@@ -59,7 +64,7 @@ fn SharedProcessor.offered(self, number: Int) -> Interrupt? fails RangeError {
   @cpu.offered()
 }
 
-fn SharedProcessor.acknowledge(edit self, number: Int) -> Acknowledged? fails RangeError {
+pub fn SharedProcessor.acknowledge(edit self, number: Int) -> Acknowledged? fails RangeError {
   claim never allocates
   claim never frees
 
@@ -68,7 +73,7 @@ fn SharedProcessor.acknowledge(edit self, number: Int) -> Acknowledged? fails Ra
 }
 
 // These two refuse a bad number and don't fail, since the caller has to get the interrupt back.
-fn SharedProcessor.end_of_interrupt(
+pub fn SharedProcessor.end_of_interrupt(
   edit self,
   number: Int,
   take interrupt: Acknowledged,
@@ -80,7 +85,7 @@ fn SharedProcessor.end_of_interrupt(
   @cpu.end_of_interrupt(interrupt)
 }
 
-fn SharedProcessor.hand_back(edit self, number: Int, take interrupt: Acknowledged) -> Ending {
+pub fn SharedProcessor.hand_back(edit self, number: Int, take interrupt: Acknowledged) -> Ending {
   claim never allocates
   claim never frees
 
@@ -88,7 +93,26 @@ fn SharedProcessor.hand_back(edit self, number: Int, take interrupt: Acknowledge
   @cpu.hand_back(interrupt)
 }
 
-fn SharedProcessor.snapshot(self, number: Int) -> Snapshot fails RangeError {
+internal fn SharedProcessor.layout(self, number: Int) -> Layout fails RangeError {
+  claim never allocates
+  claim never frees
+
   @check_number(number)
-  @cpu.snapshot()
+  @cpu.layout
+}
+
+// It takes slices, since a value that owns memory may be copied as it crosses a port.
+internal fn SharedProcessor.copy_to(
+  self,
+  number: Int,
+  edit words: [u64],
+  edit stack: [Interrupt],
+) -> Outline fails RangeError {
+  claim never allocates
+  claim never frees
+
+  @check_number(number)
+
+  // Buffers that don't fit were made for some other processor.
+  @cpu.copy_to(edit words, edit stack) else fail :no_such_processor(number)
 }

@@ -50,7 +50,7 @@ fn main() -> u8 {
     tallies = cores.map(numbers, number => run_guest(number))
     raised = tallies.sum(tally => tally.raised)
     completed = tallies.sum(tally => tally.completed)
-    pending = numbers.map(number => Processors.snapshot(number).pending.size).sum()
+    pending = numbers.map(number => multicore.snapshot(number).pending.size).sum()
     Console.print("{raised} raised, {completed} completed and {pending} still pending")
     if completed > 0 and raised == completed + pending { 0 } else { 1 }
   }

@@ -1,5 +1,5 @@
 import cores
-import vic { Config, Controller, Ending }
+import vic { Config, Controller, Ending, Interrupt }
 import vic/multicore { Processors }
 
 fn new_controller() -> Controller {
@@ -14,13 +14,13 @@ test "a processor that doesn't exist never stands for one that does" {
   number = each(-1, 2, 4, Int.min_value())
   with Processors = multicore.share(new_controller()) {
     expect Processors.raise(0, 1)
-    before = [Processors.snapshot(0), Processors.snapshot(1)]
+    before = [multicore.snapshot(0), multicore.snapshot(1)]
     expect Processors.raise(number, 3) fails :no_such_processor(_)
     expect Processors.set_mask(number, 2) fails :no_such_processor(_)
     expect Processors.offered(number) fails :no_such_processor(_)
-    expect Processors.snapshot(number) fails :no_such_processor(_)
+    expect multicore.snapshot(number) fails :no_such_processor(_)
     expect handle_one(number) fails :no_such_processor(_)
-    expect [Processors.snapshot(0), Processors.snapshot(1)] == before
+    expect [multicore.snapshot(0), multicore.snapshot(1)] == before
   }
 }
 
@@ -93,5 +93,29 @@ test "when cores race, each raise that made a vector pending is handled exactly 
     raised = tallies.flat_map(tally => tally.raised).sorted()
     expect raised == tallies.flat_map(tally => tally.handled).sorted()
     expect Set.of(raised) == Set.of([(0, 1), (0, 2), (1, 1), (1, 2)])
+  }
+}
+
+// The guest takes an interrupt and hands it back, so it's always either pending or active.
+fn bounce() {
+  for _ in 0..2 {
+    interrupt = Processors.acknowledge(0) else panic("nothing was offered")
+    expect_done(Processors.hand_back(0, interrupt))
+  }
+}
+
+fn watch() {
+  raised = Interrupt { vector: 3, level: 1 }
+  for _ in 0..2 {
+    state = multicore.snapshot(0)
+    expect state.pending + state.active == [raised]
+    expect state.offered == state.pending.first()
+  }
+}
+
+test "a snapshot that races with the guest shows a single moment" {
+  with Processors = multicore.share(new_controller()) {
+    expect Processors.raise(0, 3)
+    simulate(only: [], () => cores.each(2, core => if core == 0 { bounce() } else { watch() }))
   }
 }
