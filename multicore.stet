@@ -9,6 +9,8 @@ pub module
 
 must not panic
 
+import cost
+import ./processor { is_refusal }
 import ./snapshot { Buffers, Outline }
 import ./vic {
   Acknowledged, Controller, Ending, Interrupt, Layout, Processor, RangeError, Snapshot,
@@ -19,8 +21,18 @@ pub locked port Processors = SharedProcessor
 // Its pub and internal methods run under the processor's lock. A guest's entry can wait for any of
 // them, so none may allocate or free, even if it's only for debugging.
 pub unique port type SharedProcessor { cpu: Processor }
+  claim every method {
+    @cpu.controller_id == old @cpu.controller_id
+      and @cpu.number == old @cpu.number
+      and @cpu.layout == old @cpu.layout
+  }
 
 pub fn share(take controller: Controller) -> List<SharedProcessor> {
+  claim result.size == (old controller).processor_count()
+  claim every number, shared in result {
+    (old controller).processor(number) is some(cpu) and identical(shared.cpu, cpu)
+  }
+
   var all = List<SharedProcessor>()
   for cpu in take controller.into_processors() { all.push(SharedProcessor { cpu }) }
   all
@@ -43,6 +55,15 @@ fn SharedProcessor.check_number(self, number: Int) fails RangeError {
 pub fn SharedProcessor.raise(edit self, number: Int, vector: Int) -> Bool fails RangeError {
   claim never allocates
   claim never frees
+  claim cost.steps() <= 0
+  claim if fails { identical(self, old self) }
+  claim if number != @cpu.number {
+    fails :no_such_processor(number)
+  } else if @cpu.layout.has_vector(vector) {
+    succeeds and @cpu.is_after_raise(old @cpu, vector, result)
+  } else {
+    fails :no_such_vector(vector)
+  }
 
   @check_number(number)
   @cpu.raise(vector)
@@ -51,6 +72,15 @@ pub fn SharedProcessor.raise(edit self, number: Int, vector: Int) -> Bool fails 
 pub fn SharedProcessor.set_mask(edit self, number: Int, mask: Int) fails RangeError {
   claim never allocates
   claim never frees
+  claim cost.steps() <= 0
+  claim if fails { identical(self, old self) }
+  claim if number != @cpu.number {
+    fails :no_such_processor(number)
+  } else if 0 <= mask <= @cpu.layout.levels {
+    succeeds and @cpu.is_after_set_mask(old @cpu, mask)
+  } else {
+    fails :no_such_mask(mask)
+  }
 
   @check_number(number)
   @cpu.set_mask(mask)
@@ -59,6 +89,12 @@ pub fn SharedProcessor.set_mask(edit self, number: Int, mask: Int) fails RangeEr
 pub fn SharedProcessor.offered(self, number: Int) -> Interrupt? fails RangeError {
   claim never allocates
   claim never frees
+  claim cost.steps() <= 0
+  claim if number == @cpu.number {
+    succeeds and result == @cpu.offered()
+  } else {
+    fails :no_such_processor(number)
+  }
 
   @check_number(number)
   @cpu.offered()
@@ -67,6 +103,12 @@ pub fn SharedProcessor.offered(self, number: Int) -> Interrupt? fails RangeError
 pub fn SharedProcessor.acknowledge(edit self, number: Int) -> Acknowledged? fails RangeError {
   claim never allocates
   claim never frees
+  claim cost.steps() <= @cpu.layout.vector_count() / 4096 + 1
+  claim if number == @cpu.number {
+    succeeds and @cpu.is_after_acknowledge(old @cpu, result)
+  } else {
+    fails :no_such_processor(number) and identical(self, old self)
+  }
 
   @check_number(number)
   @cpu.acknowledge()
@@ -80,6 +122,12 @@ pub fn SharedProcessor.end_of_interrupt(
 ) -> Ending {
   claim never allocates
   claim never frees
+  claim cost.steps() <= 0
+  claim if number == @cpu.number {
+    @cpu.is_after_end_of_interrupt(old @cpu, old interrupt, result)
+  } else {
+    is_refusal(result, :wrong_processor, old interrupt) and identical(self, old self)
+  }
 
   if number != @cpu.number { return :refused(:wrong_processor, interrupt) }
   @cpu.end_of_interrupt(interrupt)
@@ -88,6 +136,12 @@ pub fn SharedProcessor.end_of_interrupt(
 pub fn SharedProcessor.hand_back(edit self, number: Int, take interrupt: Acknowledged) -> Ending {
   claim never allocates
   claim never frees
+  claim cost.steps() <= 0
+  claim if number == @cpu.number {
+    @cpu.is_after_hand_back(old @cpu, old interrupt, result)
+  } else {
+    is_refusal(result, :wrong_processor, old interrupt) and identical(self, old self)
+  }
 
   if number != @cpu.number { return :refused(:wrong_processor, interrupt) }
   @cpu.hand_back(interrupt)
@@ -96,6 +150,7 @@ pub fn SharedProcessor.hand_back(edit self, number: Int, take interrupt: Acknowl
 internal fn SharedProcessor.layout(self, number: Int) -> Layout fails RangeError {
   claim never allocates
   claim never frees
+  claim cost.steps() <= 0
 
   @check_number(number)
   @cpu.layout
@@ -110,6 +165,7 @@ internal fn SharedProcessor.copy_to(
 ) -> Outline fails RangeError {
   claim never allocates
   claim never frees
+  claim cost.steps() <= @cpu.layout.vector_count() / 128 + @cpu.active().size / 2 + 4
 
   @check_number(number)
 
