@@ -1,5 +1,6 @@
 import cores
-import vic { Config, Controller, Ending, Interrupt }
+import random
+import vic { Acknowledged, Config, Controller, Ending, Interrupt }
 import vic/multicore { Processors }
 
 fn new_controller() -> Controller {
@@ -42,6 +43,82 @@ test "an interrupt ends only under its own processor's number" {
     expect Processors.offered(0)?.vector == 3
     Processors.set_mask(0, 2)
     expect Processors.offered(0) is none
+  }
+}
+
+test "processors that were put out of order are refused, and never mistaken for each other" {
+  var reversed = multicore.share(new_controller())
+  reversed.reverse()
+  with Processors = reversed {
+    expect Processors.raise(0, 1) fails :no_such_processor(0)
+    expect multicore.snapshot(1) fails :no_such_processor(1)
+  }
+}
+
+// One interrupt, as the shared controller and a plain one each acknowledged it.
+type Twins { number: Int, shared: Acknowledged, plain: Acknowledged }
+
+// Makes the same random call on the shared controller and on a plain one.
+fn take_random_step(edit plain: Controller, edit held: List<Twins>, edit rng: random.Rng) {
+  number = rng.below(plain.processor_count())
+  match rng.below(6) {
+    0 | 1 => {
+      vector = rng.below(plain.layout.vector_count())
+      expect Processors.raise(number, vector) == plain.raise(number, vector)
+    }
+    2 => {
+      mask = if rng.below(2) == 0 { 0 } else { rng.below(plain.layout.levels + 1) }
+      Processors.set_mask(number, mask)
+      plain.set_mask(number, mask)
+    }
+    3 | 4 => if Processors.offered(number) is not none {
+      shared = Processors.acknowledge(number) else panic("nothing was offered")
+      taken = plain.acknowledge(number) catch e { panic("{e}") }
+      held.push(Twins { number, shared, plain: take taken else panic("only one had an offer") })
+    }
+    else => if held.size > 0 {
+      end(edit plain, edit held, rng.below(held.size), rng.below(3) == 0)
+    }
+  }
+
+  expect Processors.offered(number) == plain.offered(number)
+  expect plain.processor(number)?.snapshot() == multicore.snapshot(number)
+}
+
+fn end(edit controller: Controller, edit held: List<Twins>, at: Int, hands_back: Bool) {
+  Twins { number, shared, plain } = held.remove(at)
+  endings = if hands_back {
+    (Processors.hand_back(number, shared), controller.hand_back(number, plain))
+  } else {
+    (Processors.end_of_interrupt(number, shared), controller.end_of_interrupt(number, plain))
+  }
+
+  match take endings {
+    (:refused(reason, shared_again), :refused(plain_reason, plain_again)) => {
+      expect reason == plain_reason
+      held.insert(at, Twins { number, shared: shared_again, plain: plain_again })
+    }
+    (shared_ending, plain_ending) => {
+      expect_done(shared_ending)
+      expect_done(plain_ending)
+    }
+  }
+}
+
+// Past 128 processors, two share a lock.
+test "a shared controller agrees with a plain one" (seed: u32) {
+  (levels, vectors_per_level, processors) = each((4, 3, 3), (70, 1, 1), (3, 2001, 2), (2, 2, 130))
+  config = Config { levels, vectors_per_level, processors }
+  var plain = Controller.new(config), rng = random.new(seed)
+  with Processors = multicore.share(Controller.new(config)) {
+    var held = List<Twins>()
+    for _ in 0..200 {
+      take_random_step(edit plain, edit held, edit rng) catch e { panic("{e}") }
+    }
+
+    while held.size > 0 { end(edit plain, edit held, held.size - 1, false) }
+    for twins in take held { panic("{twins.plain.vector} is still held") }
+    expect List.filled_by(processors, number => multicore.snapshot(number)) == plain.snapshot()
   }
 }
 
