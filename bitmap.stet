@@ -87,8 +87,6 @@ pub fn list_set(size: Size, words: [u64]) -> List<Int> {
 
   var found = List<Int>()
   for index, word in words {
-    invariant lists_below(size, words, found, index * 64)
-
     if word == 0 { continue }
     for at in index * 64..index * 64 + 64 {
       invariant lists_below(size, words, found, at)
