@@ -13,12 +13,14 @@
 1. The guest is offered the most urgent pending interrupt that isn't masked, with ties going to the
    lower vector, and only if it outranks the one that's running.
 2. Only the most recently activated interrupt can end. Any other end of interrupt is refused, and
-   changes nothing.
+   changes nothing. That includes one from another processor or another controller.
 3. No vector is active twice at once, and nesting is never deeper than the number of levels.
 4. No interrupt is lost or invented. One that's raised stays pending until it's acknowledged, and
    one that's acknowledged has to be completed or handed back.
 5. Entering and leaving the guest never allocates, frees or panics, whatever numbers the guest gives.
-6. What happens on one virtual processor never changes another.
+   Nor does it wait for a lock whose holder is allocating or freeing.
+6. What happens on one virtual processor never changes another, and each keeps its number and
+   layout.
 
 ## Other rules
 - A vector that's raised while it's active is both pending and active, and is offered again once it

@@ -82,9 +82,11 @@ fn main() {
 
 Each call holds its processor's lock, so it can wait for another core's call on that processor.
 None of them allocates or frees while it holds the lock. A snapshot holds it only to copy a bit for
-each vector and 8 bytes for each active interrupt, into memory that it allocated beforehand. Past 128
-processors, two may share a lock. Waking a processor that's in its guest is your job: after a raise,
-see whether `offered` has something.
+each vector and 8 bytes for each active interrupt, into memory that it allocated beforehand. An
+`atomic` block of your own holds the lock too, so don't allocate or take a snapshot inside one.
+
+Past 128 processors, two may share a lock. Waking a processor that's in its guest is your job: after
+a raise, see whether `offered` has something.
 
 ## Speed and size
 These times are from bench/main.stet, on one x86-64 core with no locks.
@@ -104,19 +106,39 @@ process. The system may only map a large one's pages when they're first used, so
 a page fault would be too long a pause.
 
 ## What's proved and what's tested
-Proved of a processor, for every configuration and every order of calls:
+Proved of a `Controller`, for every configuration and every order of calls:
 - The offer is the pending, unmasked interrupt of the highest level, with ties going to the lower
   vector. There's an offer exactly when such an interrupt outranks everything that's active.
 - An interrupt ends, or is handed back, exactly when it's the most recently activated one on that
-  processor. A refusal changes nothing.
+  processor and carries that controller's id. So a lower level never completes first. A refusal
+  changes nothing, gives the right reason and returns the interrupt.
 - No vector is active twice, and nesting is never deeper than the number of levels.
-- Only a raise or a hand-back makes a vector pending, and only acknowledging it takes that away.
+- Nothing starts out pending, active or masked. Only a raise or a hand-back makes a vector pending,
+  and only acknowledging it takes that away. A raise returns true exactly when it wasn't pending.
+- Processor n always has number n and the configured layout, and a call on it leaves the others alone.
+- A call fails only for a number that's out of range. It then names that number, and changes nothing.
+- A snapshot lists every pending interrupt once, in the order of arbitration, and has the right
+  mask, masked interrupts, active interrupts and offer.
 - The word-at-a-time search for the next pending vector finds what a vector-by-vector one does.
 - Raising, masking, offering, acknowledging, ending and handing back never allocate, free, panic or
-  loop forever. On a `Controller`, they leave the other processors alone.
+  loop forever.
+
+Proved of a shared controller, up to the `Processors` port:
+- `share` keeps every processor's state and place. Once a call has reached a processor, it does what
+  the `Controller`'s call would, or is refused if that processor has another number.
+- No call allocates or frees under a lock. `acknowledge` and a snapshot's copy do no more work there
+  than in proportion to the sizes given above, and the other calls have no loop. This bounds how
+  much a lock's holder does, and not how long a core waits for its turn.
+- A snapshot that's built from such a copy shows the processor's state.
 
 Only tested:
-- What a snapshot holds, and the reason that comes with a refusal. Random runs are compared with a
-  plain model in tests/model.tests.
-- That the `Processors` port passes each call to the right processor, and that cores which race lose
-  no interrupt. Its calls are checked not to allocate or free.
+- That two controllers have different ids, which rests on std's `tasks.Notify.new`.
+- That the port passes each call to the right processor, and that `multicore.snapshot` puts the
+  proved steps together properly. Random runs are compared with a plain controller.
+- That cores which race lose no interrupt, and that a snapshot shows a single moment.
+- That snapshots don't stall a guest on real threads, in test/snapshot_stall.stet.
+- That a program doesn't compile if it drops, reuses or forges an `Acknowledged`, or swaps a
+  controller's processors. test/misuse.sh tries each, and needs `stet` on the PATH.
+- How a snapshot is printed, and which `ConfigError` a bad configuration gets.
+
+tests/model.tests also compares random runs with a plain model of the specification.
