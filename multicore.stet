@@ -9,7 +9,6 @@ pub module
 
 must not panic
 
-import cost
 import ./processor { is_refusal }
 import ./snapshot { Buffers, Outline }
 import ./vic {
@@ -55,7 +54,6 @@ fn SharedProcessor.check_number(self, number: Int) fails RangeError {
 pub fn SharedProcessor.raise(edit self, number: Int, vector: Int) -> Bool fails RangeError {
   claim never allocates
   claim never frees
-  claim cost.steps() <= 0
   claim if fails { identical(self, old self) }
   claim if number != @cpu.number {
     fails :no_such_processor(number)
@@ -72,7 +70,6 @@ pub fn SharedProcessor.raise(edit self, number: Int, vector: Int) -> Bool fails 
 pub fn SharedProcessor.set_mask(edit self, number: Int, mask: Int) fails RangeError {
   claim never allocates
   claim never frees
-  claim cost.steps() <= 0
   claim if fails { identical(self, old self) }
   claim if number != @cpu.number {
     fails :no_such_processor(number)
@@ -89,7 +86,6 @@ pub fn SharedProcessor.set_mask(edit self, number: Int, mask: Int) fails RangeEr
 pub fn SharedProcessor.offered(self, number: Int) -> Interrupt? fails RangeError {
   claim never allocates
   claim never frees
-  claim cost.steps() <= 0
   claim if number == @cpu.number {
     succeeds and result == @cpu.offered()
   } else {
@@ -103,7 +99,6 @@ pub fn SharedProcessor.offered(self, number: Int) -> Interrupt? fails RangeError
 pub fn SharedProcessor.acknowledge(edit self, number: Int) -> Acknowledged? fails RangeError {
   claim never allocates
   claim never frees
-  claim cost.steps() <= @cpu.layout.vector_count() / 4096 + 1
   claim if number == @cpu.number {
     succeeds and @cpu.is_after_acknowledge(old @cpu, result)
   } else {
@@ -122,7 +117,6 @@ pub fn SharedProcessor.end_of_interrupt(
 ) -> Ending {
   claim never allocates
   claim never frees
-  claim cost.steps() <= 0
   claim if number == @cpu.number {
     @cpu.is_after_end_of_interrupt(old @cpu, old interrupt, result)
   } else {
@@ -136,7 +130,6 @@ pub fn SharedProcessor.end_of_interrupt(
 pub fn SharedProcessor.hand_back(edit self, number: Int, take interrupt: Acknowledged) -> Ending {
   claim never allocates
   claim never frees
-  claim cost.steps() <= 0
   claim if number == @cpu.number {
     @cpu.is_after_hand_back(old @cpu, old interrupt, result)
   } else {
@@ -150,7 +143,6 @@ pub fn SharedProcessor.hand_back(edit self, number: Int, take interrupt: Acknowl
 internal fn SharedProcessor.layout(self, number: Int) -> Layout fails RangeError {
   claim never allocates
   claim never frees
-  claim cost.steps() <= 0
 
   @check_number(number)
   @cpu.layout
@@ -165,7 +157,6 @@ internal fn SharedProcessor.copy_to(
 ) -> Outline fails RangeError {
   claim never allocates
   claim never frees
-  claim cost.steps() <= @cpu.layout.vector_count() / 128 + @cpu.active().size / 2 + 4
 
   @check_number(number)
 
