@@ -1,9 +1,19 @@
-// Checks that a guest's entry and exit never wait for the system to map a page.
+// Checks that a guest's entry and exit never wait for the system to map a page. No claim can say
+// that, so it counts the page faults of every call, on layouts from the smallest to very large.
 
+import exec
 import io
-import vic { Config, Controller, Ending }
+import vic { Acknowledged, Config, Controller, Ending }
+import vic/multicore { Processors }
 
 const stat_file = "/proc/thread-self/stat"
+const processors = 2
+
+// A page has the pending bits of several times this many vectors.
+const stride = 4096
+
+// A place for the interrupt that's active at each level.
+type Slots = [Acknowledged?]
 
 // Returns how many times the system has had to map a page for this thread.
 fn count_faults() -> Int {
@@ -16,25 +26,124 @@ fn expect_done(take ending: Ending) {
   if take ending is :refused(reason, interrupt) { panic("{interrupt.vector} is {reason}") }
 }
 
-// Delivers one interrupt at each level, and returns how many page faults that took.
-fn faults_in_guest(config: Config) -> Int {
-  var controller = Controller.new(config)
-  _ = count_faults()  // The first reading maps the memory that a reading needs.
-  before = count_faults()
+// Reaches all of a processor's memory. It nests an interrupt at each level, hands them all back,
+// and then delivers those and others from all over the range of vectors.
+fn run_plain(edit controller: Controller, number: Int, config: Config, edit held: Slots) {
+  claim never allocates
+  claim never frees
+
+  controller.set_mask(number, 0)
   for level in 0..config.levels {
-    controller.raise(0, level * config.vectors_per_level)
-    interrupt = controller.acknowledge(0) else panic("nothing was offered")
-    expect_done(controller.end_of_interrupt(0, interrupt))
+    controller.raise(number, level * config.vectors_per_level)
+    if replace(edit held[level], controller.acknowledge(number)) is some(other) {
+      panic("{other.vector} is still held")
+    }
   }
 
-  count_faults() - before
+  for level in reverse 0..config.levels {
+    expect_done(controller.hand_back(number, held[level].take() else panic("it wasn't offered")))
+  }
+
+  for vector in 0..config.levels * config.vectors_per_level by stride {
+    controller.raise(number, vector)
+  }
+
+  while controller.offered(number) is not none {
+    interrupt = controller.acknowledge(number) else panic("an offer was withdrawn")
+    expect_done(controller.end_of_interrupt(number, interrupt))
+  }
+}
+
+// The same calls, on a shared controller.
+fn run_shared(number: Int, config: Config, edit held: Slots) {
+  claim never allocates
+  claim never frees
+
+  Processors.set_mask(number, 0)
+  for level in 0..config.levels {
+    _ = Processors.raise(number, level * config.vectors_per_level)
+    if replace(edit held[level], Processors.acknowledge(number)) is some(other) {
+      panic("{other.vector} is still held")
+    }
+  }
+
+  for level in reverse 0..config.levels {
+    expect_done(Processors.hand_back(number, held[level].take() else panic("it wasn't offered")))
+  }
+
+  for vector in 0..config.levels * config.vectors_per_level by stride {
+    _ = Processors.raise(number, vector)
+  }
+
+  while Processors.offered(number) is not none {
+    interrupt = Processors.acknowledge(number) else panic("an offer was withdrawn")
+    expect_done(Processors.end_of_interrupt(number, interrupt))
+  }
+}
+
+// Runs each processor's guest, and returns how many page faults that took.
+fn faults_in(config: Config, run_guest: fn(Int, edit Slots) fails vic.RangeError) -> Int {
+  var held = List<Acknowledged?>()
+  for _ in 0..config.levels { held.push(none) }
+
+  _ = count_faults()  // The first reading maps the memory that a reading needs.
+  before = count_faults()
+  for number in 0..processors {
+    run_guest(number, edit held) catch e { panic("{e}") }
+  }
+
+  faults = count_faults() - before
+  for slot in take held {
+    if take slot is some(interrupt) { panic("{interrupt.vector} is still held") }
+  }
+
+  faults
+}
+
+fn faults_with(levels: Int, vectors_per_level: Int, is_shared: Bool) -> Int {
+  config = Config { levels, vectors_per_level, processors }
+  var controller = Controller.new(config)
+  if is_shared {
+    with Processors = multicore.share(controller) {
+      faults_in(config, (number, edit held) => run_shared(number, config, edit held))
+    }
+  } else {
+    faults_in(config, (number, edit held) => run_plain(edit controller, number, config, edit held))
+  }
+}
+
+// Each case gets its own process, since one that reused another's memory would find it mapped.
+fn check_all() -> Bool {
+  deep = List.filled_by(21, power => (1 << power, 1))
+  wide = List.filled_by(26, power => (16, 1 << power))
+  var passes = true
+  for (levels, vectors_per_level) in deep + wide {
+    plain = exec.output("/proc/self/exe plain {levels} {vectors_per_level}").trim()
+    shared = exec.output("/proc/self/exe shared {levels} {vectors_per_level}").trim()
+    if plain != "0" or shared != "0" {
+      Console.print("{levels} x {vectors_per_level}: {plain} page faults, and {shared} if shared")
+      passes = false
+    }
+  }
+
+  passes
 }
 
 fn main() -> u8 {
-  // This maps the code.
-  _ = faults_in_guest(Config { levels: 2, vectors_per_level: 2, processors: 1 })
+  if Env.args() is [kind, levels, vectors_per_level] {
+    _ = faults_with(2, 2, kind == "shared")  // This maps the code.
+    faults = faults_with(
+      levels.to_int() else panic("bad levels"),
+      vectors_per_level.to_int() else panic("bad vectors_per_level"),
+      kind == "shared",
+    )
+    Console.print("{faults}")
+  } else if not io.exists(stat_file) {
+    skip_file = Env.get("SKIP_FILE") else return 1
+    io.save("{skip_file}", "this system doesn't count a thread's page faults")
+  } else if not check_all() {
+    return 1
+  }
 
-  faults = faults_in_guest(Config { levels: 16, vectors_per_level: 1 << 20, processors: 1 })
-  Console.print("the guest's calls took {faults} page faults")
-  if faults == 0 { 0 } else { 1 }
+  0
 }
