@@ -18,7 +18,7 @@
 4. No interrupt is lost or invented. One that's raised stays pending until it's acknowledged, and
    one that's acknowledged has to be completed or handed back.
 5. Entering and leaving the guest never allocates, frees or panics, whatever numbers the guest gives.
-   Nor does it wait for a lock whose holder is allocating or freeing.
+   Nor does it wait for a page to be mapped, or for a lock whose holder is allocating or freeing.
 6. What happens on one virtual processor never changes another, and each keeps its number and
    layout.
 

@@ -101,9 +101,10 @@ These times are from bench/main.stet, on one x86-64 core with no locks.
 constant time. When four cores do nothing but interrupt each other, a shared call takes about 300 ns.
 
 There can be up to 2^32 − 1 vectors, and as many processors. Each processor takes about a bit for
-each vector and 8 bytes for each level, and a configuration that doesn't fit in memory can end the
-process. The system may only map a large one's pages when they're first used, so lock your memory if
-a page fault would be too long a pause.
+each vector and 8 bytes for each level. `Controller.new` writes to all of that memory, so that no
+guest has to wait for a page to be mapped. If the system may swap, lock your memory too. A
+configuration that doesn't fit can end the process, unless you call `Controller.new` inside
+`tasks.isolated` with a limit on memory.
 
 ## What's proved and what's tested
 Proved of a `Controller`, for every configuration and every order of calls:
@@ -134,6 +135,7 @@ Only tested:
 - That the port passes each call to the right processor, and that `multicore.snapshot` puts the
   proved steps together properly. Random runs are compared with a plain controller.
 - That cores which race lose no interrupt, and that a snapshot shows a single moment.
+- That a guest's calls cause no page faults, in test/page_faults.stet, which only runs on Linux.
 - That snapshots don't stall a guest on real threads, in test/snapshot_stall.stet.
 - That a program doesn't compile if it drops, reuses or forges an `Acknowledged`, or swaps a
   controller's processors. test/misuse.sh tries each, and needs `stet` on the PATH.

@@ -1,6 +1,8 @@
 // A fixed number of bits, with a fast search for the next one that's set. Only `new` and `list_set`
 // allocate.
 
+import ./memory { mapped_list }
+
 // Each word has a bit in `summary` that says whether any of its own bits is set, so a search passes
 // over 4,096 clear bits at a time.
 pub type Bitmap { pub readonly size: Size, pub readonly words: List<u64>, summary: List<u64> }
@@ -17,8 +19,8 @@ pub fn Bitmap.new(size: u32) -> Bitmap {
   word_count = (Int(size) + 63) / 64
   Bitmap {
     size,
-    words: List.filled(word_count, u64(0)),
-    summary: List.filled((word_count + 63) / 64, u64(0)),
+    words: mapped_list(word_count, u64(0)),
+    summary: mapped_list((word_count + 63) / 64, u64(0)),
   }
 }
 

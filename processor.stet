@@ -4,6 +4,7 @@
 import tasks
 import ./bitmap { Bitmap }
 import ./layout { Layout, ranks_follow_arbitration }
+import ./memory { mapped_list }
 import ./snapshot { Outline, Snapshot }
 
 // Tells controllers apart. Nothing waits on it. It's a Notify because no two of those are equal.
@@ -90,7 +91,7 @@ internal fn Processor.new(controller_id: ControllerId, number: u32, layout: Layo
     layout,
     pending: Bitmap.new(u32(count)),
     best_rank: count,
-    stack: List.filled(layout.levels, Interrupt { vector: 0, level: 0 }),
+    stack: mapped_list(layout.levels, Interrupt { vector: 0, level: 0 }),
   }
 }
 

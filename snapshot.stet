@@ -2,6 +2,7 @@
 
 import ./bitmap { has_bit, list_set }
 import ./layout { Layout, ranks_follow_arbitration }
+import ./memory { mapped_list }
 import ./processor { Interrupt, interrupt_at }
 
 pub data Snapshot {
@@ -38,12 +39,10 @@ fn describe(interrupts: [Interrupt]) -> Text {
 // Room for `Processor.copy_to` to copy a processor's pending bits and its stack.
 internal data Buffers { words: List<u64>, stack: List<Interrupt> }
 
-// They aren't filled with zeros, since the system would then put off mapping their pages until the
-// copy, which may hold a lock.
 internal fn Buffers.new(layout: Layout) -> Buffers {
   Buffers {
-    words: List.filled((layout.vector_count() + 63) / 64, u64.max_value()),
-    stack: List.filled(layout.levels, Interrupt { vector: 1, level: 1 }),
+    words: mapped_list((layout.vector_count() + 63) / 64, u64(0)),
+    stack: mapped_list(layout.levels, Interrupt { vector: 0, level: 0 }),
   }
 }
 

@@ -1,8 +1,8 @@
 // A virtual interrupt controller for a small hypervisor. Each virtual processor has its own pending
 // interrupts, priority mask and nested active levels.
 //
-// `Controller.new` allocates all the memory that raising, offering, acknowledging and ending
-// interrupts will ever need.
+// `Controller.new` allocates and maps all the memory that raising, offering, acknowledging and
+// ending interrupts will ever need.
 
 pub module
 
