@@ -127,7 +127,8 @@ Proved of a `Controller`, for every configuration and every order of calls:
 Proved of a shared controller, up to the `Processors` port:
 - `share` keeps every processor's state and place. Once a call has reached a processor, it does what
   the `Controller`'s call would, or is refused if that processor has another number.
-- No call allocates or frees under a lock. How long a core waits for one isn't proved.
+- No call allocates, frees, panics or loops forever under a lock. How long a core waits for one isn't
+  proved.
 - A snapshot that's built from such a copy shows the processor's state.
 
 Only tested:

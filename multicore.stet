@@ -18,7 +18,8 @@ import ./vic {
 pub locked port Processors = SharedProcessor
 
 // Its pub and internal methods run under the processor's lock. A guest's entry can wait for any of
-// them, so none may allocate or free, even if it's only for debugging.
+// them, so none may allocate, free or loop forever, even if it's only for debugging. Each has to
+// claim that for itself.
 pub unique port type SharedProcessor { cpu: Processor }
   claim every method {
     @cpu.controller_id == old @cpu.controller_id
@@ -54,6 +55,7 @@ fn SharedProcessor.check_number(self, number: Int) fails RangeError {
 pub fn SharedProcessor.raise(edit self, number: Int, vector: Int) -> Bool fails RangeError {
   claim never allocates
   claim never frees
+  claim terminates
   claim if fails { identical(self, old self) }
   claim if number != @cpu.number {
     fails :no_such_processor(number)
@@ -70,6 +72,7 @@ pub fn SharedProcessor.raise(edit self, number: Int, vector: Int) -> Bool fails 
 pub fn SharedProcessor.set_mask(edit self, number: Int, mask: Int) fails RangeError {
   claim never allocates
   claim never frees
+  claim terminates
   claim if fails { identical(self, old self) }
   claim if number != @cpu.number {
     fails :no_such_processor(number)
@@ -86,6 +89,7 @@ pub fn SharedProcessor.set_mask(edit self, number: Int, mask: Int) fails RangeEr
 pub fn SharedProcessor.offered(self, number: Int) -> Interrupt? fails RangeError {
   claim never allocates
   claim never frees
+  claim terminates
   claim if number == @cpu.number {
     succeeds and result == @cpu.offered()
   } else {
@@ -99,6 +103,7 @@ pub fn SharedProcessor.offered(self, number: Int) -> Interrupt? fails RangeError
 pub fn SharedProcessor.acknowledge(edit self, number: Int) -> Acknowledged? fails RangeError {
   claim never allocates
   claim never frees
+  claim terminates
   claim if number == @cpu.number {
     succeeds and @cpu.is_after_acknowledge(old @cpu, result)
   } else {
@@ -117,6 +122,7 @@ pub fn SharedProcessor.end_of_interrupt(
 ) -> Ending {
   claim never allocates
   claim never frees
+  claim terminates
   claim if number == @cpu.number {
     @cpu.is_after_end_of_interrupt(old @cpu, old interrupt, result)
   } else {
@@ -130,6 +136,7 @@ pub fn SharedProcessor.end_of_interrupt(
 pub fn SharedProcessor.hand_back(edit self, number: Int, take interrupt: Acknowledged) -> Ending {
   claim never allocates
   claim never frees
+  claim terminates
   claim if number == @cpu.number {
     @cpu.is_after_hand_back(old @cpu, old interrupt, result)
   } else {
@@ -143,6 +150,7 @@ pub fn SharedProcessor.hand_back(edit self, number: Int, take interrupt: Acknowl
 internal fn SharedProcessor.layout(self, number: Int) -> Layout fails RangeError {
   claim never allocates
   claim never frees
+  claim terminates
 
   @check_number(number)
   @cpu.layout
@@ -157,6 +165,7 @@ internal fn SharedProcessor.copy_to(
 ) -> Outline fails RangeError {
   claim never allocates
   claim never frees
+  claim terminates
 
   @check_number(number)
 
