@@ -129,7 +129,7 @@ Proved of a shared controller, up to the `Processors` port:
   the `Controller`'s call would, or is refused if that processor has another number.
 - No call allocates, frees, panics or loops forever under a lock. How long a core waits for one isn't
   proved.
-- A snapshot that's built from such a copy shows the processor's state.
+- A snapshot that's built from what was copied under the lock shows the processor's state.
 
 Only tested:
 - That two controllers have different ids, which rests on std's `tasks.Notify.new`.

@@ -20,7 +20,7 @@ pub locked port Processors = SharedProcessor
 // Its pub and internal methods run under the processor's lock. A guest's entry can wait for any of
 // them, so none may allocate, free or loop forever, even if it's only for debugging. Each has to
 // claim that for itself.
-pub unique port type SharedProcessor { cpu: Processor }
+pub unique port type SharedProcessor { internal readonly cpu: Processor }
   claim every method {
     @cpu.controller_id == old @cpu.controller_id
       and @cpu.number == old @cpu.number
@@ -166,6 +166,7 @@ internal fn SharedProcessor.copy_to(
   claim never allocates
   claim never frees
   claim terminates
+  claim if number != @cpu.number { fails :no_such_processor(number) }
 
   @check_number(number)
 

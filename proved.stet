@@ -1,6 +1,7 @@
 // Rules that span several calls, or that hold of every processor. This file is only here for its
 // proofs, and the package's users can't import it.
 
+import ./multicore { SharedProcessor }
 import ./snapshot { Buffers }
 import ./vic { Acknowledged, Controller, Ending, Processor, Snapshot }
 
@@ -83,11 +84,16 @@ pub fn enter_and_exit(
   }
 }
 
-// A snapshot that's made from a copy, as a shared controller's is, shows the same state.
-pub fn snapshot_from_copy(cpu: Processor) -> Snapshot? {
-  claim result is some(state) and cpu.is_shown_by(state)
+// The two calls that `multicore.snapshot` makes under a lock give it the state of the processor
+// that it asked for. Buffers that are made from the first one's answer always fit the second.
+pub fn snapshot_from_copy(shared: SharedProcessor, number: Int) -> Snapshot {
+  claim if number == shared.cpu.number {
+    succeeds and shared.cpu.is_shown_by(result)
+  } else {
+    fails :no_such_processor(number)
+  }
 
-  var buffers = Buffers.new(cpu.layout)
-  outline = try cpu.copy_to(edit buffers.words, edit buffers.stack)
+  var buffers = Buffers.new(shared.layout(number))
+  outline = shared.copy_to(number, edit buffers.words, edit buffers.stack)
   outline.snapshot(buffers.words, buffers.stack)
 }
