@@ -8,6 +8,17 @@
   state is that mask, and the pending vectors that it holds back.
 - **Is a line that stays asserted raised again?** SPEC.md has no trigger modes, so every raise is an
   edge. A level-triggered device has to raise its vector again after the end of interrupt.
+- **Can levels differ in size?** SPEC.md has operators configure "the vectors in each". That's taken
+  as one number for all levels, and not a list.
+- **How long a pause is a stall?** SPEC.md gives no limit, and two pauses grow with the number of
+  vectors. `acknowledge` searches for the next pending one, which can take 1 µs with 2^24 vectors
+  and 0.3 ms with 2^32 − 1. A shared snapshot holds the lock while it copies, which is about 40 ms
+  with 2^32 − 1. More layers of summary would bound the first, and a cap on vectors would bound both.
+- **Should a processor have a reset?** SPEC.md has none. So if a host survives a panic that lost an
+  `Acknowledged`, that interrupt stays active and holds back its level and those below for good. A
+  reset would end interrupts out of order, and would have to refuse those that are still held.
+- **Should a shared controller let a guest read its mask and running priority?** SPEC.md doesn't ask
+  for that. Only a snapshot has them, and it allocates, so a host has to keep track of them itself.
 
 ## Rules that must always hold
 1. The guest is offered the most urgent pending interrupt that isn't masked, with ties going to the

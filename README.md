@@ -59,7 +59,9 @@ refuse it.
 | `snapshot()` | Copies each processor's pending, masked and active state. It allocates. |
 
 A program that drops, reuses or forges an `Acknowledged` doesn't compile. Any processor but its own
-refuses it as `:wrong_processor`, even one with the same number in another controller.
+refuses it as `:wrong_processor`, even one with the same number in another controller. A panic does
+lose one, so if your program survives that, as with `tasks.isolated`, the interrupt stays active for
+good.
 
 ## Several cores
 To let devices and other processors raise interrupts from any thread, share the controller. The
