@@ -3,10 +3,12 @@
 
 import exec
 import io
+import system { Disk }
 import vic { Acknowledged, Config, Controller, Ending }
 import vic/multicore { Processors }
 
 const stat_file = "/proc/thread-self/stat"
+const stat_size = 1024
 const processors = 2
 
 // A page has the pending bits of several times this many vectors.
@@ -15,10 +17,15 @@ const stride = 4096
 // A place for the interrupt that's active at each level.
 type Slots = [Acknowledged?]
 
-// Returns how many times the system has had to map a page for this thread.
-fn count_faults() -> Int {
-  stat = io.read_text(stat_file) catch e { panic("{e}") }
-  (_, after_name) = stat.cut_last(')')
+// Reads this thread's statistics without allocating or waiting. `io.read_text` can wait, which lets
+// the scheduler tidy the heap, and the page faults of that would be blamed on the guest.
+fn read_stat(file: io.File, edit stat: [u8]) {
+  if Disk.read_at(file.handle, 0, edit stat) is :failed(e) { panic("{stat_file}: {e}") }
+}
+
+// Returns how many times the system had mapped a page for the thread, when `stat` was read.
+fn fault_count(stat: [u8]) -> Int {
+  (_, after_name) = stat.utf8_lossy().cut_last(')')
   after_name?.words().get(7)?.to_int() else panic("{stat_file} has no count of faults")
 }
 
@@ -86,18 +93,21 @@ fn faults_in(config: Config, run_guest: fn(Int, edit Slots) fails vic.RangeError
   var held = List<Acknowledged?>()
   for _ in 0..config.levels { held.push(none) }
 
-  _ = count_faults()  // The first reading maps the memory that a reading needs.
-  before = count_faults()
+  file = io.open(stat_file) catch e { panic("{e}") }
+  var before = List.filled(stat_size, u8(0))
+  var after = List.filled(stat_size, u8(0))
+  read_stat(file, edit before)  // The first reading maps the buffer.
+  read_stat(file, edit before)
   for number in 0..processors {
     run_guest(number, edit held) catch e { panic("{e}") }
   }
 
-  faults = count_faults() - before
+  read_stat(file, edit after)
   for slot in take held {
     if take slot is some(interrupt) { panic("{interrupt.vector} is still held") }
   }
 
-  faults
+  fault_count(after) - fault_count(before)
 }
 
 fn faults_with(levels: Int, vectors_per_level: Int, is_shared: Bool) -> Int {
