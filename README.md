@@ -138,6 +138,8 @@ Only tested:
 - That the port passes each call to the right processor, and that `multicore.snapshot` puts the
   proved steps together properly. Random runs are compared with a plain controller.
 - That cores which race lose no interrupt, and that a snapshot shows a single moment.
+- That no method of `SharedProcessor` is left out of the proof about locks. test/lock_claims.stet
+  fails if one lacks the claims, and needs `stet` on the PATH.
 - That a guest's calls cause no page faults, in test/page_faults.stet, which only runs on Linux.
 - That snapshots don't stall a guest on real threads, in test/snapshot_stall.stet.
 - That a program doesn't compile if it drops, reuses or forges an `Acknowledged`, or swaps a

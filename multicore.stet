@@ -18,8 +18,8 @@ import ./vic {
 pub locked port Processors = SharedProcessor
 
 // Its pub and internal methods run under the processor's lock. A guest's entry can wait for any of
-// them, so none may allocate, free or loop forever, even if it's only for debugging. Each has to
-// claim that for itself.
+// them, so none may allocate, free or loop forever, even if it's only for debugging. Each method
+// has to claim that for itself, and test/lock_claims.stet fails if one doesn't.
 pub unique port type SharedProcessor { internal readonly cpu: Processor }
   claim every method {
     @cpu.controller_id == old @cpu.controller_id
@@ -49,6 +49,10 @@ pub fn snapshot(number: Int) -> Snapshot fails RangeError uses Processors {
 // A port picks from its list modulo the size. Without this test, a call for a processor that
 // doesn't exist would reach one that does.
 fn SharedProcessor.check_number(self, number: Int) fails RangeError {
+  claim never allocates
+  claim never frees
+  claim terminates
+
   if number != @cpu.number { fail :no_such_processor(number) }
 }
 
