@@ -65,8 +65,10 @@ good.
 
 ## Several cores
 To let devices and other processors raise interrupts from any thread, share the controller. The
-`Processors` port has the calls above, apart from `processor` and `snapshot`. To take a snapshot,
-call `multicore.snapshot(n)`.
+`Processors` port has the calls above, apart from `processor` and `snapshot`. To read a processor
+without allocating, it has `mask(n)`, `running(n)` and `is_pending(n, vector)`. They fail for a bad
+`n`, and a vector that's out of range isn't pending. To take a snapshot, call
+`multicore.snapshot(n)`.
 
 ```stet
 import acme/vic { Config, Controller }
@@ -129,6 +131,7 @@ Proved of a `Controller`, for every configuration and every order of calls:
 Proved of a shared controller, up to the `Processors` port:
 - `share` keeps every processor's state and place. Once a call has reached a processor, it does what
   the `Controller`'s call would, or is refused if that processor has another number.
+- `mask`, `running` and `is_pending` answer as a plain controller's processor does.
 - No call allocates, frees, panics or loops forever under a lock. How long a core waits for one isn't
   proved.
 - A snapshot that's built from what was copied under the lock shows the processor's state.

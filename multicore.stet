@@ -3,7 +3,8 @@
 //     with Processors = multicore.share(controller) { cores.each(4, number => run_guest(number)) }
 //
 // Each operation of `Processors` takes a processor's number, and then does what Controller's method
-// of that name does. It holds that processor's lock for just the one call.
+// of that name does, or reads what a Processor has under that name. It holds that processor's lock
+// for just the one call.
 
 pub module
 
@@ -149,6 +150,49 @@ pub fn SharedProcessor.hand_back(edit self, number: Int, take interrupt: Acknowl
 
   if number != @cpu.number { return :refused(:wrong_processor, interrupt) }
   @cpu.hand_back(interrupt)
+}
+
+pub fn SharedProcessor.mask(self, number: Int) -> Size fails RangeError {
+  claim never allocates
+  claim never frees
+  claim terminates
+  claim if number == @cpu.number {
+    succeeds and result == @cpu.mask
+  } else {
+    fails :no_such_processor(number)
+  }
+
+  @check_number(number)
+  @cpu.mask
+}
+
+pub fn SharedProcessor.running(self, number: Int) -> Interrupt? fails RangeError {
+  claim never allocates
+  claim never frees
+  claim terminates
+  claim if number == @cpu.number {
+    succeeds and result == @cpu.running()
+  } else {
+    fails :no_such_processor(number)
+  }
+
+  @check_number(number)
+  @cpu.running()
+}
+
+// A vector that's out of range isn't pending.
+pub fn SharedProcessor.is_pending(self, number: Int, vector: Int) -> Bool fails RangeError {
+  claim never allocates
+  claim never frees
+  claim terminates
+  claim if number == @cpu.number {
+    succeeds and result == @cpu.is_pending(vector)
+  } else {
+    fails :no_such_processor(number)
+  }
+
+  @check_number(number)
+  @cpu.is_pending(vector)
 }
 
 internal fn SharedProcessor.layout(self, number: Int) -> Layout fails RangeError {

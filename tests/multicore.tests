@@ -1,6 +1,6 @@
 import cores
 import random
-import vic { Acknowledged, Config, Controller, Ending, Interrupt }
+import vic { Acknowledged, Config, Controller, Ending, Interrupt, RangeError }
 import vic/multicore { Processors }
 
 fn new_controller() -> Controller {
@@ -19,6 +19,9 @@ test "a processor that doesn't exist never stands for one that does" {
     expect Processors.raise(number, 3) fails :no_such_processor(_)
     expect Processors.set_mask(number, 2) fails :no_such_processor(_)
     expect Processors.offered(number) fails :no_such_processor(_)
+    expect Processors.mask(number) fails :no_such_processor(_)
+    expect Processors.running(number) fails :no_such_processor(_)
+    expect Processors.is_pending(number, 1) fails :no_such_processor(_)
     expect multicore.snapshot(number) fails :no_such_processor(_)
     expect handle_one(number) fails :no_such_processor(_)
     expect [multicore.snapshot(0), multicore.snapshot(1)] == before
@@ -55,6 +58,35 @@ test "processors that were put out of order are refused, and never mistaken for 
   }
 }
 
+fn expect_reads() {
+  before = [multicore.snapshot(0), multicore.snapshot(1)]
+  expect Processors.mask(0) == 3
+  expect Processors.running(0) == Interrupt { vector: 80, level: 5 }
+  expect Processors.is_pending(0, 33)
+  for vector in [80, 256, -1, (1 << 32) + 33, Int.min_value(), Int.max_value()] {
+    expect not Processors.is_pending(0, vector)
+  }
+
+  expect Processors.mask(1) == 0 and Processors.running(1) is none
+  expect not Processors.is_pending(1, 33)
+  expect Processors.mask(2) fails :no_such_processor(2)
+  expect Processors.running(2) fails :no_such_processor(2)
+  expect Processors.is_pending(2, 33) fails :no_such_processor(2)
+  expect "{RangeError.no_such_processor(2)}" == "there is no processor 2"
+  expect [multicore.snapshot(0), multicore.snapshot(1)] == before
+}
+
+test "the mask, the running interrupt and what's pending can be read without a snapshot" {
+  controller = Controller.new(Config { levels: 16, vectors_per_level: 16, processors: 2 })
+  with Processors = multicore.share(controller) {
+    for vector in [33, 80] { expect Processors.raise(0, vector) }
+    Processors.set_mask(0, 3)
+    interrupt = Processors.acknowledge(0) else panic("nothing was offered")
+    expect_reads() catch e { panic("{e}") }
+    expect_done(Processors.end_of_interrupt(0, interrupt))
+  }
+}
+
 // One interrupt, as the shared controller and a plain one each acknowledged it.
 type Twins { number: Int, shared: Acknowledged, plain: Acknowledged }
 
@@ -82,7 +114,11 @@ fn take_random_step(edit plain: Controller, edit held: List<Twins>, edit rng: ra
   }
 
   expect Processors.offered(number) == plain.offered(number)
-  expect plain.processor(number)?.snapshot() == multicore.snapshot(number)
+  cpu = plain.processor(number) else panic("there's no processor {number}")
+  expect cpu.snapshot() == multicore.snapshot(number)
+  expect Processors.mask(number) == cpu.mask and Processors.running(number) == cpu.running()
+  probe = rng.below(plain.layout.vector_count() + 2) - 1
+  expect Processors.is_pending(number, probe) == cpu.is_pending(probe)
 }
 
 fn end(edit controller: Controller, edit held: List<Twins>, at: Int, hands_back: Bool) {
