@@ -31,4 +31,6 @@
 - A vector that's raised while it's active is both pending and active, and is offered again once it
   has ended. If it's handed back instead, the two count as one.
 - The mask only holds back offers. An active interrupt can still end after its level is masked.
+- Resets are counted modulo 2^64, since a reset can't panic, allocate or fail. So an interrupt would
+  stop being stale if it were held over exactly 2^64 of them, which is 584 years at one a nanosecond.
 - A snapshot lists the most urgent pending interrupt first, and the most recent active one last.

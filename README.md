@@ -21,6 +21,7 @@ fn main() {
     Console.print("the guest handles vector {interrupt.vector}")
     match controller.end_of_interrupt(0, interrupt) {
       :done => {}
+      :stale => panic("nothing reset the processor")
       :refused(_, other) => panic("nothing preempted {other.vector}")
     }
   }
@@ -53,15 +54,21 @@ refuse it.
 | `set_mask(n, mask)` | Holds back the levels below `mask`. 0 masks nothing, and `levels` masks everything. |
 | `offered(n)` | Returns the interrupt that the guest should take, if any. Call it on guest entry. |
 | `acknowledge(n)` | Makes the offered interrupt active and returns an `Acknowledged`, or returns none. |
-| `end_of_interrupt(n, interrupt)` | Completes it if it's the most recently activated. Otherwise refuses, and returns it. |
+| `end_of_interrupt(n, interrupt)` | Completes it if it's the most recently activated. Otherwise refuses, and returns it, unless it's stale. |
 | `hand_back(n, interrupt)` | The same, but makes it pending again, for one that never reached the guest. |
+| `reset(n)` | Leaves the processor as new, with nothing pending or active, and mask 0. |
 | `processor(n)` | Returns the processor to read, by `mask`, `running()`, `active()`, `is_pending(vector)` or `snapshot()`. |
 | `snapshot()` | Copies each processor's pending, masked and active state. It allocates. |
 
 A program that drops, reuses or forges an `Acknowledged` doesn't compile. Any processor but its own
 refuses it as `:wrong_processor`, even one with the same number in another controller. A panic does
-lose one, so if your program survives that, as with `tasks.isolated`, the interrupt stays active for
-good.
+lose one, so if your program survives that, as with `tasks.isolated`, the interrupt stays active until
+you reset its processor.
+
+An `Acknowledged` from before its processor's latest reset is stale. You still have to pass it to
+`end_of_interrupt` or `hand_back` on that processor, which uses it up, changes nothing and returns
+`:stale`. Do that in any order, at any time. If you keep a slot for each vector, as the demo does,
+empty the slots when you reset, since their vectors can be acknowledged again.
 
 ## Several cores
 To let devices and other processors raise interrupts from any thread, share the controller. The

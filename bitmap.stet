@@ -44,6 +44,14 @@ pub fn Bitmap.clear(edit self, at: Int) {
   if @words[at / 64] == 0 { clear_bit(edit @summary, at / 64) }
 }
 
+pub fn Bitmap.clear_all(edit self) {
+  claim @size == old @size
+  claim every at: Int { not @has(at) }
+
+  @words.fill(0)
+  @summary.fill(0)
+}
+
 // Returns the first bit that's set, or `size` if none is. The caller knows that no bit before
 // `from` is set, which lets the search start there.
 pub fn Bitmap.first(self, from: Size) -> Int {

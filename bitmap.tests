@@ -24,6 +24,15 @@ test "bits are found on each side of a word's and a group's edge" {
   expect edges.all(at => not bitmap.has(at))
 }
 
+test "a bitmap that's cleared all at once only finds the bits that are set afterward" {
+  var bitmap = Bitmap.new(12_290)
+  for at in [0, 64, 4096, 12_289] { bitmap.set(at) }
+  bitmap.clear_all()
+  expect list_set(bitmap.size, bitmap.words).is_empty()
+  bitmap.set(4160)
+  expect drain(edit bitmap) == [4160]
+}
+
 test "it agrees with a Set" (changes: List<(Bool, u16)>) {
   var bitmap = Bitmap.new(65_536), model = Set<Int>()
   for (sets, at) in changes {

@@ -6,7 +6,11 @@ import vic { Config, Controller, Ending }
 import extra/timing
 
 fn expect_done(take ending: Ending) {
-  if take ending is :refused(reason, interrupt) { panic("{interrupt.vector} is {reason}") }
+  match take ending {
+    :done => {}
+    :stale => panic("it's stale")
+    :refused(reason, interrupt) => panic("{interrupt.vector} is {reason}")
+  }
 }
 
 // One interrupt's whole life. Nothing else is pending, so the search for the next one runs to the

@@ -3,7 +3,11 @@
 import vic { Acknowledged, Config, Controller, Ending }
 
 fn expect_done(take ending: Ending) {
-  if take ending is :refused(reason, interrupt) { panic("{interrupt.vector} is {reason}") }
+  match take ending {
+    :done => {}
+    :stale => panic("it's stale")
+    :refused(reason, interrupt) => panic("{interrupt.vector} is {reason}")
+  }
 }
 
 // Ends every pending interrupt, and returns their vectors in the order that they were offered.

@@ -60,6 +60,18 @@ refuses "dropping an interrupt whose end was refused" not-finished <<'END'
   _ = controller.end_of_interrupt(0, interrupt)
 END
 
+accepts "giving up a stale interrupt" <<'END'
+  interrupt = controller.acknowledge(0) else return
+  controller.reset(0) catch e { panic("{e}") }
+  finish(controller.hand_back(0, interrupt))
+END
+
+refuses "dropping a stale interrupt" not-finished <<'END'
+  interrupt = controller.acknowledge(0) else return
+  controller.reset(0) catch e { panic("{e}") }
+  Console.print("{interrupt.vector}")
+END
+
 refuses "taking an interrupt apart in place of ending it" not-yours <<'END'
   interrupt = controller.acknowledge(0) else return
   vic.Acknowledged { .. } = take interrupt

@@ -30,7 +30,11 @@ fn fault_count(stat: [u8]) -> Int {
 }
 
 fn expect_done(take ending: Ending) {
-  if take ending is :refused(reason, interrupt) { panic("{interrupt.vector} is {reason}") }
+  match take ending {
+    :done => {}
+    :stale => panic("it's stale")
+    :refused(reason, interrupt) => panic("{interrupt.vector} is {reason}")
+  }
 }
 
 // Reaches all of a processor's memory. It nests an interrupt at each level, hands them all back,

@@ -34,7 +34,11 @@ fn run_round(number: Int, round: Int, edit tally: Tally) {
 }
 
 fn expect_done(take ending: Ending) {
-  if take ending is :refused(reason, interrupt) { panic("{interrupt.vector} is {reason}") }
+  match take ending {
+    :done => {}
+    :stale => panic("it's stale")
+    :refused(reason, interrupt) => panic("{interrupt.vector} is {reason}")
+  }
 }
 
 fn run_guest(number: Int) -> Tally {

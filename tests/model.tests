@@ -2,7 +2,7 @@
 // words of the specification.
 
 import random
-import vic { Acknowledged, Config, Controller, Interrupt, Snapshot }
+import vic { Acknowledged, Config, Controller, Ending, Interrupt, Snapshot }
 
 type Model { config: Config, pending: Set<Int> = Set(), active: List<Int> = [], mask: Int = 0 }
 
@@ -22,7 +22,13 @@ fn Model.offered(self) -> Int? {
 }
 
 // One processor, the interrupts that have been acknowledged on it, and what it should look like.
-type Pair { number: Int, model: Model, held: List<Acknowledged> = [] }
+// Those from before its latest reset are in `stale`.
+type Pair {
+  number: Int,
+  model: Model,
+  held: List<Acknowledged> = [],
+  stale: List<Acknowledged> = [],
+}
 
 fn Pair.raise(edit self, edit controller: Controller, vector: Int) {
   exists = 0 <= vector < @model.config.levels * @model.config.vectors_per_level
@@ -60,22 +66,46 @@ fn Pair.acknowledge(edit self, edit controller: Controller) {
   @held.push(interrupt)
 }
 
-// Tries to end the interrupt at any position of the nest.
-fn Pair.end(edit self, edit controller: Controller, at: Int, hands_back: Bool) {
-  is_latest = at == @model.active.size - 1
-  interrupt = @held.remove(at)
-  ending = if hands_back {
+fn Pair.reset(edit self, edit controller: Controller) {
+  controller.reset(@number) catch e { panic("{e}") }
+  @model = Model { config: @model.config }
+  while @held.pop() is some(interrupt) { @stale.push(interrupt) }
+}
+
+fn Pair.submit(
+  self,
+  edit controller: Controller,
+  take interrupt: Acknowledged,
+  hands_back: Bool,
+) -> Ending {
+  if hands_back {
     controller.hand_back(@number, interrupt)
   } else {
     controller.end_of_interrupt(@number, interrupt)
   }
+}
 
-  match take ending {
+// Gives up any one of the stale interrupts, which leaves the model as it is.
+fn Pair.give_up(edit self, edit controller: Controller, at: Int, hands_back: Bool) {
+  interrupt = @stale.remove(at)
+  match @submit(edit controller, interrupt, hands_back) {
+    :stale => {}
+    :done => panic("a stale interrupt ended")
+    :refused(reason, returned) => panic("{returned.vector} is {reason}")
+  }
+}
+
+// Tries to end the interrupt at any position of the nest.
+fn Pair.end(edit self, edit controller: Controller, at: Int, hands_back: Bool) {
+  is_latest = at == @model.active.size - 1
+  interrupt = @held.remove(at)
+  match @submit(edit controller, interrupt, hands_back) {
     :done => {
       expect is_latest
       vector = @model.active.remove(at)
       if hands_back { @model.pending.add(vector) }
     }
+    :stale => panic("an active interrupt is stale")
     :refused(reason, returned) => {
       expect not is_latest and reason == :out_of_order
       @held.insert(at, returned)
@@ -101,6 +131,14 @@ fn Pair.take_random_step(edit self, edit controller: Controller, edit rng: rando
   }
 }
 
+fn Pair.take_reset_step(edit self, edit controller: Controller, edit rng: random.Rng) {
+  if @stale.is_empty() or rng.below(2) == 0 {
+    @reset(edit controller)
+  } else {
+    @give_up(edit controller, rng.below(@stale.size), rng.below(2) == 0)
+  }
+}
+
 fn Model.interrupt(self, vector: Int) -> Interrupt {
   Interrupt { vector: u32(vector), level: u32(@level(vector)) }
 }
@@ -117,14 +155,20 @@ fn Model.snapshot(self, processor: u32) -> Snapshot {
   }
 }
 
-// Runs random steps on two processors, and compares both with their models after each one.
-fn compare(levels: Int, vectors_per_level: Int, seed: u32) {
+// Runs random steps on two processors, and compares both with their models after each one. Some
+// runs have no resets, so that interrupts can pile up.
+fn compare(levels: Int, vectors_per_level: Int, seed: u32, has_resets: Bool) {
   config = Config { levels, vectors_per_level, processors: 2 }
   var controller = Controller.new(config), rng = random.new(seed), pairs = List<Pair>()
   for number in 0..2 { pairs.push(Pair { number, model: Model { config } }) }
   for _ in 0..300 {
     number = rng.below(2)
-    pairs[number].take_random_step(edit controller, edit rng)
+    if has_resets and rng.below(8) == 0 {
+      pairs[number].take_reset_step(edit controller, edit rng)
+    } else {
+      pairs[number].take_random_step(edit controller, edit rng)
+    }
+
     expect controller.snapshot() == [pairs[0].model.snapshot(0), pairs[1].model.snapshot(1)]
   }
 
@@ -134,17 +178,19 @@ fn compare(levels: Int, vectors_per_level: Int, seed: u32) {
 // Whatever the guest has done, its interrupts can all be ended, from the most recent down.
 fn Pair.finish(take self, edit controller: Controller) {
   while @held.size > 0 { @end(edit controller, @held.size - 1, false) }
+  while @stale.size > 0 { @give_up(edit controller, 0, false) }
   expect controller.processor(@number) is some(cpu) and cpu.active().is_empty()
   for interrupt in take @held { panic("{interrupt.vector} is still held") }
+  for interrupt in take @stale { panic("{interrupt.vector} is still held") }
 }
 
 type Small = Int where 1 <= it <= 9
 
 test "small controllers agree with the model" (levels: Small, vectors_per_level: Small, seed: u32) {
-  compare(levels, vectors_per_level, seed)
+  compare(levels, vectors_per_level, seed, has_resets: each(false, true))
 }
 
 test "controllers that span many words agree with the model" (seed: u32) {
   (levels, vectors_per_level) = each((16, 16), (3, 65), (130, 1), (1, 8200), (7, 2001))
-  compare(levels, vectors_per_level, seed)
+  compare(levels, vectors_per_level, seed, has_resets: each(false, true))
 }

@@ -8,7 +8,11 @@ fn new_controller() -> Controller {
 }
 
 fn expect_done(take ending: Ending) {
-  if take ending is :refused(reason, interrupt) { panic("{interrupt.vector} is {reason}") }
+  match take ending {
+    :done => {}
+    :stale => panic("it's stale")
+    :refused(reason, interrupt) => panic("{interrupt.vector} is {reason}")
+  }
 }
 
 test "a processor that doesn't exist never stands for one that does" {
