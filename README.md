@@ -96,6 +96,9 @@ None of them allocates or frees while it holds the lock. A snapshot holds it onl
 each vector and 8 bytes for each active interrupt, into memory that it allocated beforehand. An
 `atomic` block of your own holds the lock too, so don't allocate or take a snapshot inside one.
 
+A reset is one step, so a raise that races with it is either wiped or left pending. Another core's
+reset can withdraw an offer, or make the interrupt that a guest is handling stale.
+
 Past 128 processors, two may share a lock. Waking a processor that's in its guest is your job: after
 a raise, see whether `offered` has something.
 

@@ -152,6 +152,20 @@ pub fn SharedProcessor.hand_back(edit self, number: Int, take interrupt: Acknowl
   @cpu.hand_back(interrupt)
 }
 
+pub fn SharedProcessor.reset(edit self, number: Int) fails RangeError {
+  claim never allocates
+  claim never frees
+  claim terminates
+  claim if number == @cpu.number {
+    succeeds and @cpu.is_after_reset(old @cpu)
+  } else {
+    fails :no_such_processor(number) and identical(self, old self)
+  }
+
+  @check_number(number)
+  @cpu.reset()
+}
+
 pub fn SharedProcessor.mask(self, number: Int) -> Size fails RangeError {
   claim never allocates
   claim never frees

@@ -23,6 +23,7 @@ test "a processor that doesn't exist never stands for one that does" {
     expect Processors.raise(number, 3) fails :no_such_processor(_)
     expect Processors.set_mask(number, 2) fails :no_such_processor(_)
     expect Processors.offered(number) fails :no_such_processor(_)
+    expect Processors.reset(number) fails :no_such_processor(_)
     expect Processors.mask(number) fails :no_such_processor(_)
     expect Processors.running(number) fails :no_such_processor(_)
     expect Processors.is_pending(number, 1) fails :no_such_processor(_)
@@ -95,9 +96,18 @@ test "the mask, the running interrupt and what's pending can be read without a s
 type Twins { number: Int, shared: Acknowledged, plain: Acknowledged }
 
 // Makes the same random call on the shared controller and on a plain one.
-fn take_random_step(edit plain: Controller, edit held: List<Twins>, edit rng: random.Rng) {
+fn take_random_step(
+  edit plain: Controller,
+  edit held: List<Twins>,
+  edit rng: random.Rng,
+  has_resets: Bool,
+) {
   number = rng.below(plain.processor_count())
   match rng.below(6) {
+    _ if has_resets and rng.below(16) == 0 => {
+      Processors.reset(number)
+      plain.reset(number)
+    }
     0 | 1 => {
       vector = rng.below(plain.layout.vector_count())
       expect Processors.raise(number, vector) == plain.raise(number, vector)
@@ -138,6 +148,7 @@ fn end(edit controller: Controller, edit held: List<Twins>, at: Int, hands_back:
       expect reason == plain_reason
       held.insert(at, Twins { number, shared: shared_again, plain: plain_again })
     }
+    (:stale, :stale) => {}
     (shared_ending, plain_ending) => {
       expect_done(shared_ending)
       expect_done(plain_ending)
@@ -148,12 +159,13 @@ fn end(edit controller: Controller, edit held: List<Twins>, at: Int, hands_back:
 // Past 128 processors, two share a lock.
 test "a shared controller agrees with a plain one" (seed: u32) {
   (levels, vectors_per_level, processors) = each((4, 3, 3), (70, 1, 1), (3, 2001, 2), (2, 2, 130))
+  has_resets = each(false, true)
   config = Config { levels, vectors_per_level, processors }
   var plain = Controller.new(config), rng = random.new(seed)
   with Processors = multicore.share(Controller.new(config)) {
     var held = List<Twins>()
     for _ in 0..200 {
-      take_random_step(edit plain, edit held, edit rng) catch e { panic("{e}") }
+      take_random_step(edit plain, edit held, edit rng, has_resets) catch e { panic("{e}") }
     }
 
     while held.size > 0 { end(edit plain, edit held, held.size - 1, false) }
