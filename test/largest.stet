@@ -1,6 +1,7 @@
 // Runs the most vectors that a configuration allows, a very deep nest and a great many processors.
 
 import vic { Acknowledged, Config, Controller, Ending }
+import vic/multicore { Processors }
 
 fn expect_done(take ending: Ending) {
   match take ending {
@@ -31,11 +32,17 @@ fn most_vectors() {
   }
 
   if drain(edit controller) != in_order { panic("they were offered in the wrong order") }
+
+  with Processors = multicore.share(controller) {
+    for vector in in_order { _ = Processors.raise(0, vector) }
+    if not in_order.all(vector => Processors.is_pending(0, vector)) { panic("a raise was lost") }
+    Processors.reset(0)
+    if not multicore.snapshot(0).pending.is_empty() { panic("the reset left something pending") }
+  }
 }
 
-fn deep_nest() {
-  levels = 1_000_000
-  var controller = Controller.new(Config { levels, vectors_per_level: 1, processors: 1 })
+// Acknowledges an interrupt at each level, and returns them with the most recent last.
+fn nest(edit controller: Controller, levels: Int) -> List<Acknowledged> {
   var held = List<Acknowledged>()
   for vector in 0..levels {
     controller.raise(0, vector) catch e { panic("{e}") }
@@ -44,6 +51,20 @@ fn deep_nest() {
   }
 
   if controller.snapshot()[0].active.size != levels { panic("the nest has the wrong depth") }
+  held
+}
+
+// One full nest is made stale, and given up while a second one is active.
+fn deep_nest() {
+  levels = 1_000_000
+  var controller = Controller.new(Config { levels, vectors_per_level: 1, processors: 1 })
+  stale = nest(edit controller, levels)
+  controller.reset(0) catch e { panic("{e}") }
+  var held = nest(edit controller, levels)
+  for interrupt in take stale {
+    :stale = controller.hand_back(0, interrupt) else panic("it wasn't stale")
+  }
+
   held.reverse()
   for interrupt in take held { expect_done(controller.end_of_interrupt(0, interrupt)) }
 }
