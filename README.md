@@ -111,8 +111,25 @@ These times are from bench/main.stet, on one x86-64 core with no locks.
 | 256 × 256 | 6 ns | 24 ns |
 | 1,024 × 1,024 | 5 ns | 105 ns |
 
-`acknowledge` reads up to one word for every 4,096 vectors, and the other calls on that path take
-constant time. When four cores do nothing but interrupt each other, a shared call takes about 300 ns.
+`acknowledge` reads up to one word for every 4,096 vectors, and `reset` writes about one for every 64.
+A guest's other calls take constant time. When four cores do nothing but interrupt each other, a
+shared call takes about 300 ns.
+
+Three pauses grow with the number of vectors: an acknowledge, a reset, and a shared snapshot's hold
+on the lock. bench/pauses.stet times each on its worst input, with cold caches and the lock taken.
+These are the slowest of 75 calls on one x86-64 core. They're measurements, and not bounds.
+
+| Vectors | Levels × vectors in each | Acknowledge | Reset | Snapshot's hold |
+|-|-|-:|-:|-:|
+| 2^16 | 256 × 256 | 9 µs | 5 µs | 8 µs |
+| 2^16 | 65,536 × 1 | 3 µs | 4 µs | 0.13 ms |
+| 2^24 | 4,096 × 4,096 | 20 µs | 0.62 ms | 0.54 ms |
+| 2^24 | 16,777,216 × 1 | 30 µs | 0.43 ms | 27 ms |
+| 2^32 − 1 | 65,535 × 65,537 | 2.4 ms | 90 ms | 113 ms |
+| 2^32 − 1 | 16,843,009 × 255 | 2.0 ms | 82 ms | 145 ms |
+
+A snapshot's worst case has every level active, and each adds about 1.5 ns. So 2^32 − 1 levels of one
+vector could hold the lock for some 7 s. That wasn't measured, since it takes over 64 GB.
 
 There can be up to 2^32 − 1 vectors, and as many processors. Each processor takes about a bit for
 each vector and 8 bytes for each level. `Controller.new` writes to all of that memory, so that no
