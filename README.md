@@ -142,18 +142,23 @@ Proved of a `Controller`, for every configuration and every order of calls:
 - The offer is the pending, unmasked interrupt of the highest level, with ties going to the lower
   vector. There's an offer exactly when such an interrupt outranks everything that's active.
 - An interrupt ends, or is handed back, exactly when it's the most recently activated one on that
-  processor and carries that controller's id. So a lower level never completes first. A refusal
-  changes nothing, gives the right reason and returns the interrupt.
+  processor, carries that controller's id and isn't stale. So a lower level never completes first. A
+  refusal changes nothing, gives the right reason and returns the interrupt.
+- A reset leaves nothing pending, active or masked. An interrupt is stale exactly when its processor
+  has been reset since it was acknowledged, provided that was fewer than 2^64 resets ago.
+- Giving up a stale interrupt on its own processor returns `:stale` and changes nothing, even if its
+  vector has been acknowledged again. Any other processor refuses it.
 - No vector is active twice, and nesting is never deeper than the number of levels.
 - Nothing starts out pending, active or masked. Only a raise or a hand-back makes a vector pending,
-  and only acknowledging it takes that away. A raise returns true exactly when it wasn't pending.
+  and only acknowledging it or a reset takes that away. A raise returns true exactly when it wasn't
+  pending.
 - Processor n always has number n and the configured layout, and a call on it leaves the others alone.
 - A call fails only for a number that's out of range. It then names that number, and changes nothing.
 - A snapshot lists every pending interrupt once, in the order of arbitration, and has the right
   mask, masked interrupts, active interrupts and offer.
 - The word-at-a-time search for the next pending vector finds what a vector-by-vector one does.
-- Raising, masking, offering, acknowledging, ending and handing back never allocate, free, panic or
-  loop forever.
+- Raising, masking, offering, acknowledging, ending, handing back and resetting never allocate,
+  free, panic or loop forever.
 
 Proved of a shared controller, up to the `Processors` port:
 - `share` keeps every processor's state and place. Once a call has reached a processor, it does what
@@ -167,13 +172,15 @@ Only tested:
 - That two controllers have different ids, which rests on std's `tasks.Notify.new`.
 - That the port passes each call to the right processor, and that `multicore.snapshot` puts the
   proved steps together properly. Random runs are compared with a plain controller.
-- That cores which race lose no interrupt, and that a snapshot shows a single moment.
+- That cores which race lose no interrupt unless a reset wipes it, that a reset is one step, and
+  that a snapshot shows a single moment.
 - That no method of `SharedProcessor` is left out of the proof about locks. test/lock_claims.stet
   fails if one lacks the claims, and needs `stet` on the PATH.
-- That a guest's calls cause no page faults, in test/page_faults.stet, which only runs on Linux.
+- That a guest's calls, including a reset and the port's reads, cause no page faults. That's in
+  test/page_faults.stet, which only runs on Linux.
 - That snapshots don't stall a guest on real threads, in test/snapshot_stall.stet.
-- That a program doesn't compile if it drops, reuses or forges an `Acknowledged`, or swaps a
-  controller's processors. test/misuse.sh tries each, and needs `stet` on the PATH.
+- That a program doesn't compile if it drops, reuses or forges an `Acknowledged`, drops a stale one,
+  or swaps a controller's processors. test/misuse.sh tries each, and needs `stet` on the PATH.
 - How a snapshot is printed, and which `ConfigError` a bad configuration gets.
 
 tests/model.tests also compares random runs with a plain model of the specification.
