@@ -1,5 +1,5 @@
-// A fixed number of bits, with a fast search for the next one that's set. Only `new` and `list_set`
-// allocate.
+// A fixed number of bits, with a fast search for the next one that's set. None of a Bitmap's
+// methods allocates, apart from `new`.
 
 import ./memory { mapped_list }
 
@@ -42,6 +42,25 @@ pub fn Bitmap.clear(edit self, at: Int) {
 
   clear_bit(edit @words, at)
   if @words[at / 64] == 0 { clear_bit(edit @summary, at / 64) }
+}
+
+pub fn Bitmap.put(edit self, at: Int, is_on: Bool) {
+  require 0 <= at < @size
+  claim @size == old @size
+  claim every other: Int {
+    @has(other) == if other == at { is_on } else { (old self).has(other) }
+  }
+
+  if is_on { @set(at) } else { @clear(at) }
+}
+
+pub fn Bitmap.copy_from(edit self, other: Bitmap) {
+  require other.size == @size
+  claim @size == old @size
+  claim every at: Int { @has(at) == other.has(at) }
+
+  @words.copy_from(other.words)
+  @summary.copy_from(other.summary)
 }
 
 pub fn Bitmap.clear_all(edit self) {
@@ -106,6 +125,18 @@ pub fn list_set(size: Size, words: [u64]) -> List<Int> {
   }
 
   found
+}
+
+// Returns the words of a bitmap whose bits are set wherever they are in either of two others.
+pub fn union(words: [u64], others: [u64]) -> List<u64> {
+  require words.size == others.size
+  claim every size: Size {
+    every at: Int {
+      has_bit(size, result, at) == (has_bit(size, words, at) or has_bit(size, others, at))
+    }
+  }
+
+  List.filled_by(words.size, index => words[index] | others[index])
 }
 
 pub spec fn has_bit(size: Size, words: [u64], at: Int) -> Bool {

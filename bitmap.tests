@@ -33,6 +33,15 @@ test "a bitmap that's cleared all at once only finds the bits that are set after
   expect drain(edit bitmap) == [4160]
 }
 
+test "a bitmap that's overwritten only finds the other one's bits" {
+  var bitmap = Bitmap.new(12_290), other = Bitmap.new(12_290)
+  for at in [0, 64, 4096] { bitmap.set(at) }
+  for at in [64, 8192, 12_289] { other.set(at) }
+  expect list_set(12_290, union(bitmap.words, other.words)) == [0, 64, 4096, 8192, 12_289]
+  bitmap.copy_from(other)
+  expect drain(edit bitmap) == [64, 8192, 12_289]
+}
+
 test "it agrees with a Set" (changes: List<(Bool, u16)>) {
   var bitmap = Bitmap.new(65_536), model = Set<Int>()
   for (sets, at) in changes {

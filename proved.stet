@@ -50,6 +50,7 @@ pub fn nest_and_unwind(edit cpu: Processor, take outer: Acknowledged) -> (Ending
 pub fn acknowledge_and_hand_back(edit cpu: Processor) -> Ending {
   claim result is :done
   claim cpu.has_same_pending(old cpu) and cpu.active() == (old cpu).active()
+  claim cpu.has_same_raises(old cpu)
 
   interrupt = cpu.acknowledge() else return :done
   cpu.hand_back(interrupt)
@@ -94,7 +95,17 @@ pub fn restart_in_handler(
   proved require cpu.is_running(earlier)
   claim result.0 is :stale
   claim result.1 is some(:done)
-  claim cpu.active().is_empty() and every vector: Int { not cpu.is_pending(vector) }
+  claim cpu.active().is_empty()
+
+  // The new raise is only left waiting if an asserted line went ahead of it.
+  claim every vector: Int {
+    if cpu.is_raised(vector) {
+      vector == old earlier.vector
+        and any line: Int { cpu.is_asserted(line) and cpu.layout.wins_over(line, vector) }
+    }
+  }
+
+  claim cpu.has_same_lines(old cpu)
 
   cpu.reset()
   cpu.raise(earlier.vector) catch _ {}
@@ -123,9 +134,9 @@ pub fn reset_one(edit controller: Controller, number: Int) {
   claim never panics
   claim terminates
 
-  // The guest starts with nothing to handle, and the other processors are left alone.
+  // The guest starts with only asserted lines to handle, and the other processors are left alone.
   claim if controller.processor(number) is some(cpu) {
-    cpu.offered() is none and cpu.running() is none
+    cpu.running() is none and if cpu.offered() is some(offer) { cpu.is_asserted(offer.vector) }
   }
 
   claim every other in 0..controller.processor_count() {
@@ -145,6 +156,6 @@ pub fn snapshot_from_copy(shared: SharedProcessor, number: Int) -> Snapshot {
   }
 
   var buffers = Buffers.new(shared.layout(number))
-  outline = shared.copy_to(number, edit buffers.words, edit buffers.stack)
-  outline.snapshot(buffers.words, buffers.stack)
+  outline = shared.copy_to(number, edit buffers.raised, edit buffers.asserted, edit buffers.stack)
+  outline.snapshot(buffers.raised, buffers.asserted, buffers.stack)
 }

@@ -1,6 +1,6 @@
 // A copy of one processor's state, for debugging a stuck guest.
 
-import ./bitmap { has_bit, list_set }
+import ./bitmap { has_bit, list_set, union }
 import ./layout { Layout, ranks_follow_arbitration }
 import ./memory { mapped_list }
 import ./processor { Interrupt, interrupt_at }
@@ -36,12 +36,14 @@ fn describe(interrupts: [Interrupt]) -> Text {
   interrupts.map(interrupt => "{interrupt.vector} (level {interrupt.level})").join(", ")
 }
 
-// Room for `Processor.copy_to` to copy a processor's pending bits and its stack.
-internal data Buffers { words: List<u64>, stack: List<Interrupt> }
+// Room for `Processor.copy_to` to copy a processor's bits and its stack.
+internal data Buffers { raised: List<u64>, asserted: List<u64>, stack: List<Interrupt> }
 
 internal fn Buffers.new(layout: Layout) -> Buffers {
+  words = (layout.vector_count() + 63) / 64
   Buffers {
-    words: mapped_list((layout.vector_count() + 63) / 64, u64(0)),
+    raised: mapped_list(words, u64(0)),
+    asserted: mapped_list(words, u64(0)),
     stack: mapped_list(layout.levels, Interrupt { vector: 0, level: 0 }),
   }
 }
@@ -55,8 +57,10 @@ internal data Outline {
   offered: Interrupt?,
 }
 
-internal fn Outline.snapshot(self, words: [u64], stack: [Interrupt]) -> Snapshot {
-  pending = list_pending(@layout, words)
+internal fn Outline.snapshot(self, raised: [u64], asserted: [u64], stack: [Interrupt]) -> Snapshot {
+  require raised.size == asserted.size
+
+  pending = list_pending(@layout, union(raised, asserted))
   Snapshot {
     processor: @processor,
     mask: @mask,

@@ -49,7 +49,14 @@ fn time_reset(edit scratch: [u64]) -> Duration {
 // This is the call in which `multicore.snapshot` holds the lock.
 fn time_copy(edit buffers: Buffers, edit scratch: [u64]) -> Duration {
   time_cold(edit scratch, () => {
-    _ = Processors.copy_to(0, edit buffers.words, edit buffers.stack) catch e { panic("{e}") }
+    _ = Processors.copy_to(
+      0,
+      edit buffers.raised,
+      edit buffers.asserted,
+      edit buffers.stack,
+    ) catch e {
+      panic("{e}")
+    }
   })
 }
 

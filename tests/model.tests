@@ -4,14 +4,28 @@
 import random
 import vic { Acknowledged, Config, Controller, Ending, Interrupt, Snapshot }
 
-type Model { config: Config, pending: Set<Int> = Set(), active: List<Int> = [], mask: Int = 0 }
+type Model {
+  config: Config,
+  raised: Set<Int> = Set(),
+  asserted: Set<Int> = Set(),
+  active: List<Int> = [],
+  // The active vectors whose acknowledge used up a raise.
+  used_raise: Set<Int> = Set(),
+  mask: Int = 0,
+}
+
+fn Model.pending(self) -> Set<Int> { @raised.union(@asserted) }
+
+fn Model.has_vector(self, vector: Int) -> Bool {
+  0 <= vector < @config.levels * @config.vectors_per_level
+}
 
 fn Model.level(self, vector: Int) -> Int { vector / @config.vectors_per_level }
 
 // Looks at one vector at a time, from the lowest, so that only a higher level displaces the best.
 fn Model.offered(self) -> Int? {
   var best: Int? = none
-  for vector in @pending.keys().sorted() {
+  for vector in @pending().keys().sorted() {
     if @level(vector) < @mask { continue }
     if best is some(rival) and @level(vector) <= @level(rival) { continue }
     best = vector
@@ -31,14 +45,29 @@ type Pair {
 }
 
 fn Pair.raise(edit self, edit controller: Controller, vector: Int) {
-  exists = 0 <= vector < @model.config.levels * @model.config.vectors_per_level
+  exists = @model.has_vector(vector)
   is_new = controller.raise(@number, vector) catch _ {
     expect not exists
     return
   }
 
-  expect exists and is_new == not @model.pending.has(vector)
-  @model.pending.add(vector)
+  expect exists and is_new == not @model.pending().has(vector)
+  @model.raised.add(vector)
+}
+
+fn Pair.set_asserted(edit self, edit controller: Controller, vector: Int, is_asserted: Bool) {
+  exists = @model.has_vector(vector)
+  is_changed = controller.set_asserted(@number, vector, is_asserted) catch _ {
+    expect not exists
+    return
+  }
+
+  expect exists and is_changed == (is_asserted != @model.asserted.has(vector))
+  put(edit @model.asserted, vector, is_asserted)
+}
+
+fn put(edit vectors: Set<Int>, vector: Int, is_in: Bool) {
+  if is_in { vectors.add(vector) } else { _ = vectors.swap_remove(vector) }
 }
 
 fn Pair.set_mask(edit self, edit controller: Controller, mask: Int) {
@@ -61,14 +90,15 @@ fn Pair.acknowledge(edit self, edit controller: Controller) {
 
   vector = Int(interrupt.vector)
   expect @model.offered() == vector
-  _ = @model.pending.swap_remove(vector)
+  put(edit @model.used_raise, vector, @model.raised.has(vector))
+  _ = @model.raised.swap_remove(vector)
   @model.active.push(vector)
   @held.push(interrupt)
 }
 
 fn Pair.reset(edit self, edit controller: Controller) {
   controller.reset(@number) catch e { panic("{e}") }
-  @model = Model { config: @model.config }
+  @model = Model { config: @model.config, asserted: @model.asserted }
   while @held.pop() is some(interrupt) { @stale.push(interrupt) }
 }
 
@@ -103,7 +133,7 @@ fn Pair.end(edit self, edit controller: Controller, at: Int, hands_back: Bool) {
     :done => {
       expect is_latest
       vector = @model.active.remove(at)
-      if hands_back { @model.pending.add(vector) }
+      if hands_back and @model.used_raise.has(vector) { @model.raised.add(vector) }
     }
     :stale => panic("an active interrupt is stale")
     :refused(reason, returned) => {
@@ -139,12 +169,32 @@ fn Pair.take_reset_step(edit self, edit controller: Controller, edit rng: random
   }
 }
 
+// Changes and then reads one vector, which is usually one that's already in use.
+fn Pair.take_vector_step(edit self, edit controller: Controller, edit rng: random.Rng) {
+  any_vector = rng.below(controller.layout.vector_count() + 2) - 1
+  vector = match rng.below(4) {
+    0 => rng.choice(@model.active) else any_vector
+    1 => rng.choice(@model.pending().keys()) else any_vector
+    2 => @model.offered() else any_vector
+    else => any_vector
+  }
+
+  match rng.below(3) {
+    0 => @raise(edit controller, vector)
+    else => @set_asserted(edit controller, vector, rng.below(2) == 0)
+  }
+
+  expect controller.processor(@number) is some(cpu)
+    and cpu.is_pending(vector) == @model.pending().has(vector)
+    and cpu.is_asserted(vector) == @model.asserted.has(vector)
+}
+
 fn Model.interrupt(self, vector: Int) -> Interrupt {
   Interrupt { vector: u32(vector), level: u32(@level(vector)) }
 }
 
 fn Model.snapshot(self, processor: u32) -> Snapshot {
-  pending = @pending.keys().sorted_by(vector => (-@level(vector), vector))
+  pending = @pending().keys().sorted_by(vector => (-@level(vector), vector))
   Snapshot {
     processor,
     mask: @mask,
@@ -156,8 +206,8 @@ fn Model.snapshot(self, processor: u32) -> Snapshot {
 }
 
 // Runs random steps on two processors, and compares both with their models after each one. Some
-// runs have no resets, so that interrupts can pile up.
-fn compare(levels: Int, vectors_per_level: Int, seed: u32, has_resets: Bool) {
+// runs have no resets, so that interrupts can pile up, and some only ever raise a vector.
+fn compare(levels: Int, vectors_per_level: Int, seed: u32, has_resets: Bool, only_raises: Bool) {
   config = Config { levels, vectors_per_level, processors: 2 }
   var controller = Controller.new(config), rng = random.new(seed), pairs = List<Pair>()
   for number in 0..2 { pairs.push(Pair { number, model: Model { config } }) }
@@ -165,6 +215,8 @@ fn compare(levels: Int, vectors_per_level: Int, seed: u32, has_resets: Bool) {
     number = rng.below(2)
     if has_resets and rng.below(8) == 0 {
       pairs[number].take_reset_step(edit controller, edit rng)
+    } else if not only_raises and rng.below(3) == 0 {
+      pairs[number].take_vector_step(edit controller, edit rng)
     } else {
       pairs[number].take_random_step(edit controller, edit rng)
     }
@@ -187,10 +239,22 @@ fn Pair.finish(take self, edit controller: Controller) {
 type Small = Int where 1 <= it <= 9
 
 test "small controllers agree with the model" (levels: Small, vectors_per_level: Small, seed: u32) {
-  compare(levels, vectors_per_level, seed, has_resets: each(false, true))
+  compare(
+    levels,
+    vectors_per_level,
+    seed,
+    has_resets: each(false, true),
+    only_raises: each(false, true),
+  )
 }
 
 test "controllers that span many words agree with the model" (seed: u32) {
   (levels, vectors_per_level) = each((16, 16), (3, 65), (130, 1), (1, 8200), (7, 2001))
-  compare(levels, vectors_per_level, seed, has_resets: each(false, true))
+  compare(
+    levels,
+    vectors_per_level,
+    seed,
+    has_resets: each(false, true),
+    only_raises: each(false, true),
+  )
 }
