@@ -75,6 +75,24 @@ pub fn SharedProcessor.raise(edit self, number: Int, vector: Int) -> Bool fails 
   @cpu.raise(vector)
 }
 
+pub fn SharedProcessor.set_asserted(edit self, number: Int, vector: Int, is_asserted: Bool) -> Bool
+    fails RangeError {
+  claim never allocates
+  claim never frees
+  claim terminates
+  claim if fails { identical(self, old self) }
+  claim if number != @cpu.number {
+    fails :no_such_processor(number)
+  } else if @cpu.layout.has_vector(vector) {
+    succeeds and @cpu.is_after_set_asserted(old @cpu, vector, is_asserted, result)
+  } else {
+    fails :no_such_vector(vector)
+  }
+
+  @check_number(number)
+  @cpu.set_asserted(vector, is_asserted)
+}
+
 pub fn SharedProcessor.set_mask(edit self, number: Int, mask: Int) fails RangeError {
   claim never allocates
   claim never frees
@@ -208,6 +226,21 @@ pub fn SharedProcessor.is_pending(self, number: Int, vector: Int) -> Bool fails 
 
   @check_number(number)
   @cpu.is_pending(vector)
+}
+
+// A vector that's out of range isn't asserted.
+pub fn SharedProcessor.is_asserted(self, number: Int, vector: Int) -> Bool fails RangeError {
+  claim never allocates
+  claim never frees
+  claim terminates
+  claim if number == @cpu.number {
+    succeeds and result == @cpu.is_asserted(vector)
+  } else {
+    fails :no_such_processor(number)
+  }
+
+  @check_number(number)
+  @cpu.is_asserted(vector)
 }
 
 internal fn SharedProcessor.layout(self, number: Int) -> Layout fails RangeError {

@@ -101,6 +101,7 @@ fn take_random_step(
   edit held: List<Twins>,
   edit rng: random.Rng,
   has_resets: Bool,
+  only_raises: Bool,
 ) {
   number = rng.below(plain.processor_count())
   match rng.below(6) {
@@ -108,6 +109,7 @@ fn take_random_step(
       Processors.reset(number)
       plain.reset(number)
     }
+    _ if not only_raises and rng.below(3) == 0 => change_vector(edit plain, number, edit rng)
     0 | 1 => {
       vector = rng.below(plain.layout.vector_count())
       expect Processors.raise(number, vector) == plain.raise(number, vector)
@@ -133,6 +135,19 @@ fn take_random_step(
   expect Processors.mask(number) == cpu.mask and Processors.running(number) == cpu.running()
   probe = rng.below(plain.layout.vector_count() + 2) - 1
   expect Processors.is_pending(number, probe) == cpu.is_pending(probe)
+  expect Processors.is_asserted(number, probe) == cpu.is_asserted(probe)
+}
+
+// Half of the time it picks the vector that's offered, where a change matters most.
+fn change_vector(edit plain: Controller, number: Int, edit rng: random.Rng) {
+  vector = if plain.offered(number) is some(offer) and rng.below(2) == 0 {
+    Int(offer.vector)
+  } else {
+    rng.below(plain.layout.vector_count())
+  }
+
+  is_on = rng.below(2) == 0
+  expect Processors.set_asserted(number, vector, is_on) == plain.set_asserted(number, vector, is_on)
 }
 
 fn end(edit controller: Controller, edit held: List<Twins>, at: Int, hands_back: Bool) {
@@ -160,12 +175,15 @@ fn end(edit controller: Controller, edit held: List<Twins>, at: Int, hands_back:
 test "a shared controller agrees with a plain one" (seed: u32) {
   (levels, vectors_per_level, processors) = each((4, 3, 3), (70, 1, 1), (3, 2001, 2), (2, 2, 130))
   has_resets = each(false, true)
+  only_raises = each(false, true)
   config = Config { levels, vectors_per_level, processors }
   var plain = Controller.new(config), rng = random.new(seed)
   with Processors = multicore.share(Controller.new(config)) {
     var held = List<Twins>()
     for _ in 0..200 {
-      take_random_step(edit plain, edit held, edit rng, has_resets) catch e { panic("{e}") }
+      take_random_step(edit plain, edit held, edit rng, has_resets, only_raises) catch e {
+        panic("{e}")
+      }
     }
 
     while held.size > 0 { end(edit plain, edit held, held.size - 1, false) }

@@ -1,0 +1,97 @@
+// Lets one test run on both a plain controller and a shared one.
+
+import vic { Acknowledged, Config, Controller, Ending, Snapshot }
+import vic/multicore { Processors }
+
+// If there's no plain controller, the calls go to the `Processors` port.
+pub type Subject { plain: Controller? }
+
+pub fn new_controller(levels: Int = 16, vectors_per_level: Int = 16) -> Controller {
+  Controller.new(Config { levels, vectors_per_level, processors: 2 })
+}
+
+pub fn Subject.new(is_shared: Bool, levels: Int = 16, vectors_per_level: Int = 16) -> Subject {
+  Subject { plain: if is_shared { none } else { new_controller(levels, vectors_per_level) } }
+}
+
+pub fn Subject.set_asserted(edit self, number: Int, vector: Int, is_asserted: Bool) -> Bool {
+  edit plain = @plain else return Processors.set_asserted(number, vector, is_asserted)
+  plain.set_asserted(number, vector, is_asserted)
+}
+
+// The rest can't fail, since their callers hold interrupts. They're on processor 0, unless they're
+// given another number.
+
+pub fn Subject.assert(edit self, vector: Int) -> ignorable Bool {
+  @set_asserted(0, vector, true) catch e { panic("{e}") }
+}
+
+pub fn Subject.deassert(edit self, vector: Int) -> ignorable Bool {
+  @set_asserted(0, vector, false) catch e { panic("{e}") }
+}
+
+pub fn Subject.raise(edit self, vector: Int) -> ignorable Bool {
+  (if edit @plain is some(plain) {
+    plain.raise(0, vector)
+  } else {
+    Processors.raise(0, vector)
+  }) catch e {
+    panic("{e}")
+  }
+}
+
+pub fn Subject.acknowledge(edit self) -> Acknowledged? {
+  (if edit @plain is some(plain) {
+    plain.acknowledge(0)
+  } else {
+    Processors.acknowledge(0)
+  }) catch e {
+    panic("{e}")
+  }
+}
+
+pub fn Subject.expect_acknowledge(edit self, vector: Int) -> Acknowledged {
+  interrupt = @acknowledge() else panic("{vector} wasn't offered")
+  expect interrupt.vector == vector
+  interrupt
+}
+
+pub fn Subject.end_of_interrupt(edit self, take interrupt: Acknowledged) -> Ending {
+  edit plain = @plain else return Processors.end_of_interrupt(0, interrupt)
+  plain.end_of_interrupt(0, interrupt)
+}
+
+pub fn Subject.hand_back(edit self, take interrupt: Acknowledged) -> Ending {
+  edit plain = @plain else return Processors.hand_back(0, interrupt)
+  plain.hand_back(0, interrupt)
+}
+
+pub fn Subject.offered(self) -> u32? {
+  offer = (if @plain is some(plain) { plain.offered(0) } else { Processors.offered(0) }) catch e {
+    panic("{e}")
+  }
+
+  offer?.vector
+}
+
+pub fn Subject.is_asserted(self, vector: Int, number: Int = 0) -> Bool {
+  plain = @plain else return Processors.is_asserted(number, vector) catch e { panic("{e}") }
+  plain.processor(number)?.is_asserted(vector) else panic("there's no processor {number}")
+}
+
+pub fn Subject.snapshot(self, number: Int = 0) -> Snapshot {
+  plain = @plain else return multicore.snapshot(number) catch e { panic("{e}") }
+  plain.snapshot()[number]
+}
+
+pub fn Subject.pending(self) -> List<u32> { @snapshot().pending.map(entry => entry.vector) }
+
+pub fn Subject.active(self) -> List<u32> { @snapshot().active.map(entry => entry.vector) }
+
+pub fn expect_done(take ending: Ending) {
+  match take ending {
+    :done => {}
+    :stale => panic("it's stale")
+    :refused(reason, interrupt) => panic("{interrupt.vector} is {reason}")
+  }
+}
