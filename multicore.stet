@@ -93,6 +93,24 @@ pub fn SharedProcessor.set_asserted(edit self, number: Int, vector: Int, is_asse
   @cpu.set_asserted(vector, is_asserted)
 }
 
+pub fn SharedProcessor.set_disabled(edit self, number: Int, vector: Int, is_disabled: Bool) -> Bool
+    fails RangeError {
+  claim never allocates
+  claim never frees
+  claim terminates
+  claim if fails { identical(self, old self) }
+  claim if number != @cpu.number {
+    fails :no_such_processor(number)
+  } else if @cpu.layout.has_vector(vector) {
+    succeeds and @cpu.is_after_set_disabled(old @cpu, vector, is_disabled, result)
+  } else {
+    fails :no_such_vector(vector)
+  }
+
+  @check_number(number)
+  @cpu.set_disabled(vector, is_disabled)
+}
+
 pub fn SharedProcessor.set_mask(edit self, number: Int, mask: Int) fails RangeError {
   claim never allocates
   claim never frees
@@ -241,6 +259,21 @@ pub fn SharedProcessor.is_asserted(self, number: Int, vector: Int) -> Bool fails
 
   @check_number(number)
   @cpu.is_asserted(vector)
+}
+
+// A vector that's out of range isn't disabled.
+pub fn SharedProcessor.is_disabled(self, number: Int, vector: Int) -> Bool fails RangeError {
+  claim never allocates
+  claim never frees
+  claim terminates
+  claim if number == @cpu.number {
+    succeeds and result == @cpu.is_disabled(vector)
+  } else {
+    fails :no_such_processor(number)
+  }
+
+  @check_number(number)
+  @cpu.is_disabled(vector)
 }
 
 internal fn SharedProcessor.layout(self, number: Int) -> Layout fails RangeError {

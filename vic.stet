@@ -54,7 +54,7 @@ pub unique type Controller {
     @id == old @id and @layout == old @layout and @processors.size == old @processors.size
   }
 
-// Every processor starts with nothing pending, active or masked.
+// Every processor starts with nothing pending, active, masked or disabled.
 pub fn Controller.new(config: Config) -> Controller fails ConfigError uses tasks {
   claim succeeds
     == (config.levels >= 1
@@ -69,7 +69,9 @@ pub fn Controller.new(config: Config) -> Controller fails ConfigError uses tasks
 
   claim if succeeds {
     every cpu in result.processors {
-      cpu.mask == 0 and cpu.active().is_empty() and every vector: Int { not cpu.is_pending(vector) }
+      cpu.mask == 0
+        and cpu.active().is_empty()
+        and every vector: Int { not cpu.is_pending(vector) and not cpu.is_disabled(vector) }
     }
   }
 
@@ -142,6 +144,32 @@ pub fn Controller.set_asserted(
 
   edit cpu = @processors.get(number) else fail :no_such_processor(number)
   cpu.set_asserted(vector, is_asserted)
+}
+
+// Disables or enables a vector on a processor, and returns whether that changed it. A disabled
+// vector becomes pending as usual, but isn't offered until it's enabled.
+pub fn Controller.set_disabled(
+  edit self,
+  number: Int,
+  vector: Int,
+  is_disabled: Bool,
+) -> ignorable Bool fails RangeError {
+  claim never allocates
+  claim never frees
+  claim @is_same_apart_from(number, old self)
+  claim if fails { identical(self, old self) }
+  claim if (old self).processor(number) is some(before) {
+    if 0 <= vector < @layout.levels * @layout.vectors_per_level {
+      succeeds and @processors[number].is_after_set_disabled(before, vector, is_disabled, result)
+    } else {
+      fails :no_such_vector(vector)
+    }
+  } else {
+    fails :no_such_processor(number)
+  }
+
+  edit cpu = @processors.get(number) else fail :no_such_processor(number)
+  cpu.set_disabled(vector, is_disabled)
 }
 
 // Holds back a processor's levels below `mask`. Their interrupts stay pending.

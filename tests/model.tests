@@ -8,6 +8,7 @@ type Model {
   config: Config,
   raised: Set<Int> = Set(),
   asserted: Set<Int> = Set(),
+  disabled: Set<Int> = Set(),
   active: List<Int> = [],
   // The active vectors whose acknowledge used up a raise.
   used_raise: Set<Int> = Set(),
@@ -26,7 +27,7 @@ fn Model.level(self, vector: Int) -> Int { vector / @config.vectors_per_level }
 fn Model.offered(self) -> Int? {
   var best: Int? = none
   for vector in @pending().keys().sorted() {
-    if @level(vector) < @mask { continue }
+    if @level(vector) < @mask or @disabled.has(vector) { continue }
     if best is some(rival) and @level(vector) <= @level(rival) { continue }
     best = vector
   }
@@ -64,6 +65,17 @@ fn Pair.set_asserted(edit self, edit controller: Controller, vector: Int, is_ass
 
   expect exists and is_changed == (is_asserted != @model.asserted.has(vector))
   put(edit @model.asserted, vector, is_asserted)
+}
+
+fn Pair.set_disabled(edit self, edit controller: Controller, vector: Int, is_disabled: Bool) {
+  exists = @model.has_vector(vector)
+  is_changed = controller.set_disabled(@number, vector, is_disabled) catch _ {
+    expect not exists
+    return
+  }
+
+  expect exists and is_changed == (is_disabled != @model.disabled.has(vector))
+  put(edit @model.disabled, vector, is_disabled)
 }
 
 fn put(edit vectors: Set<Int>, vector: Int, is_in: Bool) {
@@ -172,21 +184,24 @@ fn Pair.take_reset_step(edit self, edit controller: Controller, edit rng: random
 // Changes and then reads one vector, which is usually one that's already in use.
 fn Pair.take_vector_step(edit self, edit controller: Controller, edit rng: random.Rng) {
   any_vector = rng.below(controller.layout.vector_count() + 2) - 1
-  vector = match rng.below(4) {
+  vector = match rng.below(5) {
     0 => rng.choice(@model.active) else any_vector
     1 => rng.choice(@model.pending().keys()) else any_vector
-    2 => @model.offered() else any_vector
+    2 => rng.choice(@model.disabled.keys()) else any_vector
+    3 => @model.offered() else any_vector
     else => any_vector
   }
 
-  match rng.below(3) {
+  match rng.below(5) {
     0 => @raise(edit controller, vector)
-    else => @set_asserted(edit controller, vector, rng.below(2) == 0)
+    1 | 2 => @set_asserted(edit controller, vector, rng.below(2) == 0)
+    else => @set_disabled(edit controller, vector, rng.below(2) == 0)
   }
 
   expect controller.processor(@number) is some(cpu)
     and cpu.is_pending(vector) == @model.pending().has(vector)
     and cpu.is_asserted(vector) == @model.asserted.has(vector)
+    and cpu.is_disabled(vector) == @model.disabled.has(vector)
 }
 
 fn Model.interrupt(self, vector: Int) -> Interrupt {

@@ -136,6 +136,7 @@ fn take_random_step(
   probe = rng.below(plain.layout.vector_count() + 2) - 1
   expect Processors.is_pending(number, probe) == cpu.is_pending(probe)
   expect Processors.is_asserted(number, probe) == cpu.is_asserted(probe)
+  expect Processors.is_disabled(number, probe) == cpu.is_disabled(probe)
 }
 
 // Half of the time it picks the vector that's offered, where a change matters most.
@@ -147,7 +148,13 @@ fn change_vector(edit plain: Controller, number: Int, edit rng: random.Rng) {
   }
 
   is_on = rng.below(2) == 0
-  expect Processors.set_asserted(number, vector, is_on) == plain.set_asserted(number, vector, is_on)
+  if rng.below(2) == 0 {
+    expect Processors.set_asserted(number, vector, is_on)
+      == plain.set_asserted(number, vector, is_on)
+  } else {
+    expect Processors.set_disabled(number, vector, is_on)
+      == plain.set_disabled(number, vector, is_on)
+  }
 }
 
 fn end(edit controller: Controller, edit held: List<Twins>, at: Int, hands_back: Bool) {
