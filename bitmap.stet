@@ -139,7 +139,7 @@ pub fn union(words: [u64], others: [u64]) -> List<u64> {
   List.filled_by(words.size, index => words[index] | others[index])
 }
 
-pub spec fn has_bit(size: Size, words: [u64], at: Int) -> Bool {
+pub fn has_bit(size: Size, words: [u64], at: Int) -> Bool {
   0 <= at < size and words.get(at / 64) is some(word) and (word >> (at % 64)) & 1 == 1
 }
 

@@ -43,9 +43,14 @@ pub fn share(take controller: Controller) -> List<SharedProcessor> {
 // it allocates. It holds the lock just to copy that state into buffers that it made beforehand.
 pub fn snapshot(number: Int) -> Snapshot fails RangeError uses Processors {
   var buffers = Buffers.new(Processors.layout(number))
-  outline =
-    Processors.copy_to(number, edit buffers.raised, edit buffers.asserted, edit buffers.stack)
-  outline.snapshot(buffers.raised, buffers.asserted, buffers.stack)
+  outline = Processors.copy_to(
+    number,
+    edit buffers.raised,
+    edit buffers.asserted,
+    edit buffers.disabled,
+    edit buffers.stack,
+  )
+  outline.snapshot(buffers.raised, buffers.asserted, buffers.disabled, buffers.stack)
 }
 
 // A port picks from its list modulo the size. Without this test, a call for a processor that
@@ -291,6 +296,7 @@ internal fn SharedProcessor.copy_to(
   number: Int,
   edit raised: [u64],
   edit asserted: [u64],
+  edit disabled: [u64],
   edit stack: [Interrupt],
 ) -> Outline fails RangeError {
   claim never allocates
@@ -301,5 +307,6 @@ internal fn SharedProcessor.copy_to(
   @check_number(number)
 
   // Buffers that don't fit were made for some other processor.
-  @cpu.copy_to(edit raised, edit asserted, edit stack) else fail :no_such_processor(number)
+  @cpu.copy_to(edit raised, edit asserted, edit disabled, edit stack)
+    else fail :no_such_processor(number)
 }

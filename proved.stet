@@ -156,6 +156,12 @@ pub fn snapshot_from_copy(shared: SharedProcessor, number: Int) -> Snapshot {
   }
 
   var buffers = Buffers.new(shared.layout(number))
-  outline = shared.copy_to(number, edit buffers.raised, edit buffers.asserted, edit buffers.stack)
-  outline.snapshot(buffers.raised, buffers.asserted, buffers.stack)
+  outline = shared.copy_to(
+    number,
+    edit buffers.raised,
+    edit buffers.asserted,
+    edit buffers.disabled,
+    edit buffers.stack,
+  )
+  outline.snapshot(buffers.raised, buffers.asserted, buffers.disabled, buffers.stack)
 }

@@ -11,23 +11,30 @@ pub data Snapshot {
   mask: Size,
   // Everything that's pending, with the most urgent first.
   pending: List<Interrupt>,
-  // The pending interrupts that the mask holds back.
+  // The pending interrupts that are held back by the mask, or by being disabled.
   masked: List<Interrupt>,
   // The most recently activated is last.
   active: List<Interrupt>,
   offered: Interrupt?,
+  // The asserted lines, with the most urgent first.
+  asserted: List<Interrupt> = [],
+  // The disabled vectors, pending or not, with the most urgent first.
+  disabled: List<Interrupt> = [],
 }
 
 Snapshot is Shown {
   fn text(self) -> Text {
     offered = if @offered is some(offer) { describe([offer]) } else { "none" }
-    """
+    var text = """
       processor {@processor}, mask {@mask}
         pending: {describe(@pending)}
         masked:  {describe(@masked)}
         active:  {describe(@active)}
         offered: {offered}
       """
+    if not @asserted.is_empty() { text.add("\n  asserted: {describe(@asserted)}") }
+    if not @disabled.is_empty() { text.add("\n  disabled: {describe(@disabled)}") }
+    text
   }
 }
 
@@ -37,13 +44,19 @@ fn describe(interrupts: [Interrupt]) -> Text {
 }
 
 // Room for `Processor.copy_to` to copy a processor's bits and its stack.
-internal data Buffers { raised: List<u64>, asserted: List<u64>, stack: List<Interrupt> }
+internal data Buffers {
+  raised: List<u64>,
+  asserted: List<u64>,
+  disabled: List<u64>,
+  stack: List<Interrupt>,
+}
 
 internal fn Buffers.new(layout: Layout) -> Buffers {
   words = (layout.vector_count() + 63) / 64
   Buffers {
     raised: mapped_list(words, u64(0)),
     asserted: mapped_list(words, u64(0)),
+    disabled: mapped_list(words, u64(0)),
     stack: mapped_list(layout.levels, Interrupt { vector: 0, level: 0 }),
   }
 }
@@ -57,21 +70,32 @@ internal data Outline {
   offered: Interrupt?,
 }
 
-internal fn Outline.snapshot(self, raised: [u64], asserted: [u64], stack: [Interrupt]) -> Snapshot {
+internal fn Outline.snapshot(
+  self,
+  raised: [u64],
+  asserted: [u64],
+  disabled: [u64],
+  stack: [Interrupt],
+) -> Snapshot {
   require raised.size == asserted.size
 
-  pending = list_pending(@layout, union(raised, asserted))
+  pending = list_vectors(@layout, union(raised, asserted))
   Snapshot {
     processor: @processor,
     mask: @mask,
-    masked: pending.filter(interrupt => interrupt.level < @mask),
+    masked: pending.filter(
+      interrupt => interrupt.level < @mask or has_vector_bit(@layout, disabled, interrupt.vector)
+    ),
     pending,
     active: copy stack.first_items(@depth),
     offered: @offered,
+    asserted: list_vectors(@layout, asserted),
+    disabled: list_vectors(@layout, disabled),
   }
 }
 
-fn list_pending(layout: Layout, words: [u64]) -> List<Interrupt> {
+// Returns the vectors whose ranks are set in a bitmap's words, in the order of arbitration.
+fn list_vectors(layout: Layout, words: [u64]) -> List<Interrupt> {
   claim every entry in result {
     has_vector_bit(layout, words, entry.vector) and entry.level == layout.level_of(entry.vector)
   }
@@ -105,6 +129,6 @@ fn list_pending(layout: Layout, words: [u64]) -> List<Interrupt> {
   list
 }
 
-spec fn has_vector_bit(layout: Layout, words: [u64], vector: Int) -> Bool {
+fn has_vector_bit(layout: Layout, words: [u64], vector: Int) -> Bool {
   layout.has_vector(vector) and has_bit(layout.vector_count(), words, layout.rank_of(vector))
 }

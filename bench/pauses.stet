@@ -53,6 +53,7 @@ fn time_copy(edit buffers: Buffers, edit scratch: [u64]) -> Duration {
       0,
       edit buffers.raised,
       edit buffers.asserted,
+      edit buffers.disabled,
       edit buffers.stack,
     ) catch e {
       panic("{e}")

@@ -208,15 +208,22 @@ fn Model.interrupt(self, vector: Int) -> Interrupt {
   Interrupt { vector: u32(vector), level: u32(@level(vector)) }
 }
 
+fn Model.most_urgent_first(self, vectors: [Int]) -> List<Interrupt> {
+  vectors.sorted_by(vector => (-@level(vector), vector)).map(vector => @interrupt(vector))
+}
+
 fn Model.snapshot(self, processor: u32) -> Snapshot {
-  pending = @pending().keys().sorted_by(vector => (-@level(vector), vector))
+  pending = @pending().keys()
+  held_back = pending.filter(vector => @level(vector) < @mask or @disabled.has(vector))
   Snapshot {
     processor,
     mask: @mask,
-    pending: pending.map(vector => @interrupt(vector)),
-    masked: pending.filter(vector => @level(vector) < @mask).map(vector => @interrupt(vector)),
+    pending: @most_urgent_first(pending),
+    masked: @most_urgent_first(held_back),
     active: @active.map(vector => @interrupt(vector)),
     offered: @offered().map(vector => @interrupt(vector)),
+    asserted: @most_urgent_first(@asserted.keys()),
+    disabled: @most_urgent_first(@disabled.keys()),
   }
 }
 

@@ -1,0 +1,58 @@
+import cores
+import vic/multicore { Processors }
+import ./subject { Subject, new_controller }
+
+with Processors = multicore.share(new_controller())
+
+test "a snapshot shows the asserted lines, the disabled vectors and all that's held back" {
+  var subject = Subject.new(is_shared: each(false, true))
+  for vector in [80, 96] { subject.assert(vector) }
+  subject.raise(33)
+  for vector in [33, 96, 224] { subject.disable(vector) }
+  subject.raise(34)
+  subject.set_mask(3)
+  expect "{subject.snapshot(0)}" == """
+    processor 0, mask 3
+      pending: 96 (level 6), 80 (level 5), 33 (level 2), 34 (level 2)
+      masked:  96 (level 6), 33 (level 2), 34 (level 2)
+      active:  none
+      offered: 80 (level 5)
+      asserted: 96 (level 6), 80 (level 5)
+      disabled: 224 (level 14), 96 (level 6), 33 (level 2)
+    """
+  expect "{subject.snapshot(1)}" == """
+    processor 1, mask 0
+      pending: none
+      masked:  none
+      active:  none
+      offered: none
+    """
+}
+
+test "either list is printed without the other" {
+  var subject = Subject.new(is_shared: each(false, true))
+  subject.assert(80)
+  subject.disable(96, number: 1)
+  expect "{subject.snapshot(0)}".ends_with("offered: 80 (level 5)\n  asserted: 80 (level 5)")
+  expect "{subject.snapshot(1)}".ends_with("offered: none\n  disabled: 96 (level 6)")
+}
+
+// Takes vector 80 through four states, which `watch` lists.
+fn change_vector() {
+  expect Processors.set_asserted(0, 80, true)
+  expect Processors.set_disabled(0, 80, true)
+  expect Processors.set_asserted(0, 80, false)
+}
+
+fn watch() {
+  for _ in 0..2 {
+    state = multicore.snapshot(0)
+    expect state.pending == state.asserted
+    seen = (state.asserted.size, state.disabled.size, state.masked.size, state.offered?.vector)
+    expect seen is (0, 0, 0, none) | (1, 0, 0, some(80)) | (1, 1, 1, none) | (0, 1, 0, none)
+  }
+}
+
+test "a snapshot that races with a device and a driver shows a single moment" {
+  simulate(only: [], () => cores.each(2, core => if core == 0 { change_vector() } else { watch() }))
+}
