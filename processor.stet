@@ -133,12 +133,10 @@ internal fn Processor.raise(edit self, vector: Int) -> ignorable Bool fails Rang
   }
 
   if not @layout.has_vector(vector) { fail :no_such_vector(vector) }
-  is_new = not @is_pending(vector)
   @add_raise(vector)
-  is_new
 }
 
-fn Processor.add_raise(edit self, vector: Int) {
+fn Processor.add_raise(edit self, vector: Int) -> ignorable Bool {
   require @layout.has_vector(vector)
   claim every other: Int {
     @is_raised(other) == (other == vector or (old self).is_raised(other))
@@ -146,7 +144,7 @@ fn Processor.add_raise(edit self, vector: Int) {
     if @layout.has_vector(other) { ranks_follow_arbitration(@layout, vector, other) }
   }
 
-  @requests.set_raised(@layout.rank_of(vector), true)
+  @requests.raise(@layout.rank_of(vector))
 }
 
 // Asserts or deasserts a vector's line, and returns whether that changed it.
@@ -236,9 +234,7 @@ internal fn Processor.acknowledge(edit self) -> Acknowledged? {
   claim @is_after_acknowledge(old self, result)
 
   offer = try @offered()
-  rank = @requests.best()
-  used_raise = @requests.raised.has(rank)
-  @requests.set_raised(rank, false)
+  used_raise = @requests.use_best_raise()
   @stack[@depth] = offer
   @depth += 1
   Acknowledged {

@@ -45,11 +45,25 @@ pub fn Requests.best(self) -> Size {
   @ready.best
 }
 
-pub fn Requests.set_raised(edit self, rank: Int, is_raised: Bool) {
-  require 0 <= rank < @size()
+// Returns false if the rank was already pending.
+pub fn Requests.raise(edit self, rank: Size) -> ignorable Bool {
+  require rank < @size()
 
-  @raised.put(rank, is_raised)
-  @ready.put(rank, (is_raised or @asserted.has(rank)) and not @disabled.has(rank))
+  is_new = not @is_pending(rank)
+  @raised.set(rank)
+  if not @disabled.has(rank) { @ready.put(rank, true) }
+  is_new
+}
+
+// Uses up any raise of the best rank, and returns whether there was one.
+pub fn Requests.use_best_raise(edit self) -> Bool {
+  require @best() < @size()
+
+  rank = @ready.best
+  was_raised = @raised.has(rank)
+  @raised.clear(rank)
+  if not @asserted.has(rank) { @ready.put(rank, false) }
+  was_raised
 }
 
 pub fn Requests.set_asserted(edit self, rank: Int, is_asserted: Bool) {
@@ -79,8 +93,9 @@ type Ready { ranks: Bitmap, best: Size } where best <= ranks.size
   claim @best == @ranks.size or @ranks.has(@best)
   claim every rank in 0..@best { not @ranks.has(rank) }
 
-// It only has to search when it removes the best.
-fn Ready.put(edit self, rank: Int, is_ready: Bool) {
+// It only has to search when it removes the best. A whole interrupt takes a third longer if it
+// isn't inlined.
+inline fn Ready.put(edit self, rank: Int, is_ready: Bool) {
   require 0 <= rank < @ranks.size
   claim @ranks.size == old @ranks.size
   claim every other: Int {
