@@ -1,5 +1,6 @@
 // A toy hypervisor with one guest, which plays back a list of the guest's exits. A disk interrupt
-// is preempted by a timer, and the guest then tries to end the two in the wrong order.
+// is preempted by a timer, and the guest then tries to end the two in the wrong order. Then a
+// serial port holds its line asserted, and its driver disables the vector while it works.
 
 import vic { Acknowledged, Config, Controller }
 
@@ -7,12 +8,17 @@ import vic { Acknowledged, Config, Controller }
 const cpu = 0
 
 const keyboard = 0x21
+const serial = 0x40
 const disk = 0x50
 const timer = 0xe0
 
 // Why the guest stopped running.
 type Exit =
   | device_raised(Int)
+  | line_asserted(Int)
+  | line_deasserted(Int)
+  | guest_disabled(Int)
+  | guest_enabled(Int)
   | guest_set_mask(Int)
   | guest_acknowledged
   | guest_ended(Int)
@@ -29,6 +35,10 @@ fn handle_exit(edit controller: Controller, edit held: [Acknowledged?], exit: Ex
 
   match exit {
     :device_raised(vector) => controller.raise(cpu, vector)
+    :line_asserted(vector) => controller.set_asserted(cpu, vector, true)
+    :line_deasserted(vector) => controller.set_asserted(cpu, vector, false)
+    :guest_disabled(vector) => controller.set_disabled(cpu, vector, true)
+    :guest_enabled(vector) => controller.set_disabled(cpu, vector, false)
     :guest_set_mask(mask) => controller.set_mask(cpu, mask)
     :guest_acknowledged => {
       interrupt = controller.acknowledge(cpu) else return :spurious
@@ -101,6 +111,25 @@ fn main() {
     :guest_set_mask(0),
     :guest_ended(disk),
     :guest_acknowledged,
+  ])
+
+  // The serial port has data. Its driver leaves the reading for later, so without disabling the
+  // vector it would be interrupted again as soon as it ended the interrupt.
+  play(edit controller, edit held, [
+    :line_asserted(serial),
+    :guest_acknowledged,
+    :guest_disabled(serial),
+    :guest_ended(serial),
+  ])
+
+  Console.print("\n{controller.snapshot()[cpu]}\n")
+
+  // The driver has missed a byte, so the line is still asserted until it has been served again.
+  play(edit controller, edit held, [
+    :guest_enabled(serial),
+    :guest_acknowledged,
+    :line_deasserted(serial),
+    :guest_ended(serial),
   ])
 
   // The guest is shut down inside a handler. Whatever is held has to be ended, the most recent

@@ -1,6 +1,6 @@
 import system { FakeLog, FakeStdout }
 
-test "the guest can't end the disk's interrupt before the timer's" {
+test "the disk's interrupt can't end before the timer's, and a line is offered until it's served" {
   var stdout = FakeStdout.new()
   code = with Console = edit stdout, Log = FakeLog.new() { main() }
   expect code == 0
@@ -26,6 +26,23 @@ test "the guest can't end the disk's interrupt before the timer's" {
     guest_set_mask(0)     ok              offering nothing
     guest_ended(80)       ok              offering 33
     guest_acknowledged    delivered(33)   offering nothing
+    line_asserted(64)     ok              offering 64
+    guest_acknowledged    delivered(64)   offering nothing
+    guest_disabled(64)    ok              offering nothing
+    guest_ended(64)       ok              offering nothing
+
+    processor 0, mask 0
+      pending: 64 (level 4)
+      masked:  64 (level 4)
+      active:  33 (level 2)
+      offered: none
+      asserted: 64 (level 4)
+      disabled: 64 (level 4)
+
+    guest_enabled(64)     ok              offering 64
+    guest_acknowledged    delivered(64)   offering nothing
+    line_deasserted(64)   ok              offering nothing
+    guest_ended(64)       ok              offering nothing
     guest_ended(33)       ok              offering nothing
     """
 }
