@@ -1,4 +1,5 @@
-// Runs the most vectors that a configuration allows, a very deep nest and a great many processors.
+// Runs the most vectors that a configuration allows, a great many that are disabled, a very deep
+// nest and a great many processors.
 
 import vic { Acknowledged, Config, Controller, Ending }
 import vic/multicore { Processors }
@@ -33,11 +34,48 @@ fn most_vectors() {
 
   if drain(edit controller) != in_order { panic("they were offered in the wrong order") }
 
+  // Each vector that's disabled passes the offer to the next.
+  for vector in reverse in_order { controller.set_asserted(0, vector, true) }
+  for vector in in_order {
+    if controller.offered(0)?.vector != vector { panic("{vector}'s line wasn't offered") }
+    controller.set_disabled(0, vector, true)
+  }
+
+  if controller.offered(0) is not none { panic("a disabled vector was offered") }
+
   with Processors = multicore.share(controller) {
+    state = multicore.snapshot(0)
+    for list in [state.pending, state.masked, state.asserted, state.disabled] {
+      if list.map(interrupt => interrupt.vector) != in_order { panic("bad shared snapshot") }
+    }
+
+    // After a reset, each line that's deasserted passes the offer to the next.
+    Processors.reset(0)
+    for vector in in_order {
+      if Processors.offered(0)?.vector != vector { panic("the reset lost {vector}'s line") }
+      _ = Processors.set_asserted(0, vector, false)
+    }
+
     for vector in in_order { _ = Processors.raise(0, vector) }
     if not in_order.all(vector => Processors.is_pending(0, vector)) { panic("a raise was lost") }
     Processors.reset(0)
     if not multicore.snapshot(0).pending.is_empty() { panic("the reset left something pending") }
+  }
+}
+
+// This would take many minutes if an acknowledge had to step over each disabled vector.
+fn many_disabled() {
+  var controller = Controller.new(Config { levels: 4096, vectors_per_level: 4096, processors: 1 })
+  most_urgent = 4095 * 4096
+  for vector in 1..1 << 24 {
+    if vector == most_urgent { continue }
+    controller.set_disabled(0, vector, true)
+    controller.set_asserted(0, vector, true)
+  }
+
+  for _ in 0..100_000 {
+    for vector in [0, most_urgent] { controller.raise(0, vector) }
+    if drain(edit controller) != [u32(most_urgent), 0] { panic("the wrong ones were offered") }
   }
 }
 
@@ -82,6 +120,7 @@ fn many_processors() {
 
 fn main() {
   most_vectors()
+  many_disabled()
   deep_nest()
   many_processors()
 }

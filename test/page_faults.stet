@@ -11,7 +11,7 @@ const stat_file = "/proc/thread-self/stat"
 const stat_size = 1024
 const processors = 2
 
-// A page has the pending bits of several times this many vectors.
+// A page has the bits of several times this many vectors.
 const stride = 4096
 
 // A place for the interrupt that's active at each level.
@@ -38,8 +38,8 @@ fn expect_done(take ending: Ending) {
 }
 
 // Reaches all of a processor's memory. It nests an interrupt at each level, hands them all back,
-// and then delivers those and others from all over the range of vectors. Last, it resets the
-// processor inside a handler.
+// and then delivers those and others from all over the range of vectors, which it also asserts and
+// disables for a while. Last, it resets the processor inside a handler.
 fn run_plain(edit controller: Controller, number: Int, config: Config, edit held: Slots) {
   claim never allocates
   claim never frees
@@ -58,6 +58,10 @@ fn run_plain(edit controller: Controller, number: Int, config: Config, edit held
 
   for vector in 0..config.levels * config.vectors_per_level by stride {
     controller.raise(number, vector)
+    for is_on in [true, false] {
+      controller.set_asserted(number, vector, is_on)
+      controller.set_disabled(number, vector, is_on)
+    }
   }
 
   while controller.offered(number) is not none {
@@ -93,6 +97,12 @@ fn run_shared(number: Int, config: Config, edit held: Slots) {
   for vector in 0..config.levels * config.vectors_per_level by stride {
     was_pending = Processors.is_pending(number, vector)
     if Processors.raise(number, vector) == was_pending { panic("{vector} was misread") }
+    for is_on in [true, false] {
+      _ = Processors.set_asserted(number, vector, is_on)
+      _ = Processors.set_disabled(number, vector, is_on)
+      if Processors.is_asserted(number, vector) != is_on { panic("a line was misread") }
+      if Processors.is_disabled(number, vector) != is_on { panic("a vector was misread") }
+    }
   }
 
   while Processors.offered(number) is not none {

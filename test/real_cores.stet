@@ -1,4 +1,5 @@
 // Runs four guests on real threads, which interrupt each other while they nest their own handlers.
+// They also disable and enable their vectors meanwhile, which mustn't lose or invent an interrupt.
 
 import cores
 import vic { Config, Controller, Ending }
@@ -20,6 +21,7 @@ fn run_round(number: Int, round: Int, edit tally: Tally) {
     if Processors.raise(target, round * 37 % 256) { tally.raised += 1 }
   }
 
+  _ = Processors.set_disabled(number, round * 37 % 256, round % 3 == 0)
   Processors.set_mask(number, round % 3)
   if Processors.offered(number) is none { return }
   outer = Processors.acknowledge(number) else panic("an offer was withdrawn")
