@@ -1,6 +1,6 @@
-// Times the three calls that take longer with more vectors, each on its worst input and with cold
+// Times the calls that take longer with more vectors, each on its worst input and with cold
 // caches. They go through the port, so each time is also how long a lock is held. Build it with
-// optimization, and run it with no arguments. It takes about 3 GB of memory.
+// optimization, and run it with no arguments. It takes about 5 GB of memory.
 
 import /multicore { Processors }
 import /snapshot { Buffers }
@@ -28,20 +28,42 @@ fn raise(vector: Int) {
   _ = Processors.raise(0, vector) catch e { panic("{e}") }
 }
 
+fn set_asserted(vector: Int, is_asserted: Bool) {
+  _ = Processors.set_asserted(0, vector, is_asserted) catch e { panic("{e}") }
+}
+
+fn set_disabled(vector: Int, is_disabled: Bool) {
+  _ = Processors.set_disabled(0, vector, is_disabled) catch e { panic("{e}") }
+}
+
 fn acknowledge() -> Acknowledged {
   taken = Processors.acknowledge(0) catch e { panic("{e}") }
   take taken else panic("nothing was offered")
 }
 
 // Only the most urgent vector is pending, so the search for the next one covers them all.
-fn time_acknowledge(config: Config, edit scratch: [u64]) -> Duration {
-  raise((config.levels - 1) * config.vectors_per_level)
+fn time_acknowledge(most_urgent: Int, edit scratch: [u64]) -> Duration {
+  raise(most_urgent)
   time_cold(edit scratch, () => {
     :done = Processors.end_of_interrupt(0, acknowledge()) else panic("it didn't end")
   })
 }
 
-// A reset does the same work whatever is pending or active.
+// These two make the same search. Disabled vectors aren't in it, so they couldn't lengthen it.
+fn time_deassert(most_urgent: Int, edit scratch: [u64]) -> Duration {
+  set_asserted(most_urgent, true)
+  time_cold(edit scratch, () => set_asserted(most_urgent, false))
+}
+
+fn time_disable(most_urgent: Int, edit scratch: [u64]) -> Duration {
+  set_asserted(most_urgent, true)
+  time = time_cold(edit scratch, () => set_disabled(most_urgent, true))
+  set_asserted(most_urgent, false)
+  set_disabled(most_urgent, false)
+  time
+}
+
+// A reset always writes the same words. With no line asserted, its search covers them all too.
 fn time_reset(edit scratch: [u64]) -> Duration {
   time_cold(edit scratch, () => Processors.reset(0) catch e { panic("{e}") })
 }
@@ -65,9 +87,12 @@ fn time_layout(levels: Int, vectors_per_level: Int, edit scratch: [u64]) {
   config = Config { levels, vectors_per_level, processors: 1 }
   controller = Controller.new(config)
   var buffers = Buffers.new(controller.layout)
+  most_urgent = (levels - 1) * vectors_per_level
   Console.print("{levels} levels of {vectors_per_level}")
   with Processors = multicore.share(controller) {
-    report("acknowledge", List.filled_by(samples, _ => time_acknowledge(config, edit scratch)))
+    report("acknowledge", List.filled_by(samples, _ => time_acknowledge(most_urgent, edit scratch)))
+    report("deassert", List.filled_by(samples, _ => time_deassert(most_urgent, edit scratch)))
+    report("disable", List.filled_by(samples, _ => time_disable(most_urgent, edit scratch)))
     report("reset", List.filled_by(samples, _ => time_reset(edit scratch)))
 
     // A snapshot has the most to copy when every level is active.
