@@ -127,6 +127,9 @@ pub fn list_set(size: Size, words: [u64]) -> List<Int> {
   found
 }
 
+// Reads one bit from a Bitmap's words, which may be a copy.
+pub fn bit_at(words: [u64], at: Int) -> Bool { 0 <= at < words.size * 64 and is_set(words, at) }
+
 // Returns the words of a bitmap whose bits are set wherever they are in either of two others.
 pub fn union(words: [u64], others: [u64]) -> List<u64> {
   require words.size == others.size
@@ -139,7 +142,7 @@ pub fn union(words: [u64], others: [u64]) -> List<u64> {
   List.filled_by(words.size, index => words[index] | others[index])
 }
 
-pub fn has_bit(size: Size, words: [u64], at: Int) -> Bool {
+pub spec fn has_bit(size: Size, words: [u64], at: Int) -> Bool {
   0 <= at < size and words.get(at / 64) is some(word) and (word >> (at % 64)) & 1 == 1
 }
 

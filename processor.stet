@@ -406,7 +406,7 @@ pub spec fn Processor.has_same_disabled(self, other: Processor) -> Bool {
 pub spec fn Processor.is_shown_by(self, snapshot: Snapshot) -> Bool {
   snapshot.processor == @number
     and snapshot.mask == @mask
-    and @is_list_of(snapshot.pending, vector => @is_pending(vector))
+    and @is_pending_list(snapshot.pending)
     and @is_list_of(snapshot.asserted, vector => @is_asserted(vector))
     and @is_list_of(snapshot.disabled, vector => @is_disabled(vector))
     and snapshot.masked
@@ -415,8 +415,12 @@ pub spec fn Processor.is_shown_by(self, snapshot: Snapshot) -> Bool {
     and snapshot.offered == @offered()
 }
 
+pub spec fn Processor.is_pending_list(self, list: [Interrupt]) -> Bool {
+  @is_list_of(list, vector => @is_pending(vector))
+}
+
 // Whether a list has just the vectors that belong in it, in the order of arbitration.
-pub spec fn Processor.is_list_of(self, list: [Interrupt], belongs: fn(Int) -> Bool) -> Bool {
+spec fn Processor.is_list_of(self, list: [Interrupt], belongs: fn(Int) -> Bool) -> Bool {
   (every entry in list {
     belongs(entry.vector) and entry.level == entry.vector / @layout.vectors_per_level
   })
