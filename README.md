@@ -39,8 +39,8 @@ processor 0, mask 3
 ```
 
 A real guest ends its interrupts on later exits, and can't be trusted to name the right ones.
-demo/main.stet is a toy hypervisor that handles both, and is the place to start. Build and run it
-with `stet build demo/main.stet -o tmp/demo && tmp/demo`.
+demo/main.stet is a toy hypervisor that handles both, and is the place to start. It also has a
+device with a line. Build and run it with `stet build demo/main.stet -o tmp/demo && tmp/demo`.
 
 ## Calls
 Level 0 has the first `vectors_per_level` vectors, level 1 the next, and so on. **A higher level is
@@ -50,32 +50,47 @@ refuse it.
 
 | On a `Controller` | What it does |
 |-|-|
-| `raise(n, vector)` | Makes the vector pending. Returns false if it already was, and the two then count as one. |
+| `raise(n, vector)` | Makes the vector pending until it's acknowledged. Returns false if it already was, by a raise or by its line. Two raises that wait count as one. |
+| `set_asserted(n, vector, is_asserted)` | Asserts or deasserts the vector's line. Returns whether that changed it. |
+| `set_disabled(n, vector, is_disabled)` | Disables or enables the vector. Returns whether that changed it. |
 | `set_mask(n, mask)` | Holds back the levels below `mask`. 0 masks nothing, and `levels` masks everything. |
 | `offered(n)` | Returns the interrupt that the guest should take, if any. Call it on guest entry. |
-| `acknowledge(n)` | Makes the offered interrupt active and returns an `Acknowledged`, or returns none. |
+| `acknowledge(n)` | Makes the offered interrupt active, uses up any raise of it and returns an `Acknowledged`, or returns none. |
 | `end_of_interrupt(n, interrupt)` | Completes it if it's the most recently activated. Otherwise refuses, and returns it, unless it's stale. |
-| `hand_back(n, interrupt)` | The same, but makes it pending again, for one that never reached the guest. |
-| `reset(n)` | Leaves the processor as new, with nothing pending or active, and mask 0. |
-| `processor(n)` | Returns the processor to read, by `mask`, `running()`, `active()`, `is_pending(vector)` or `snapshot()`. |
-| `snapshot()` | Copies each processor's pending, masked and active state. It allocates. |
+| `hand_back(n, interrupt)` | The same, for one that never reached the guest. Restores the raise that its acknowledge used up, if there was one. |
+| `reset(n)` | Leaves the processor with nothing raised, active or disabled, and mask 0. Its lines stay as they are. |
+| `processor(n)` | Returns the processor to read, by `mask`, `running()`, `active()`, `is_pending(vector)`, `is_asserted(vector)`, `is_disabled(vector)` or `snapshot()`. |
+| `snapshot()` | Copies each processor's pending, masked and active interrupts, asserted lines and disabled vectors. It allocates. |
 
 A program that drops, reuses or forges an `Acknowledged` doesn't compile. Any processor but its own
 refuses it as `:wrong_processor`, even one with the same number in another controller. A panic does
-lose one, so if your program survives that, as with `tasks.isolated`, the interrupt stays active until
-you reset its processor.
+lose one, so if your program survives that, as with `tasks.isolated`, the interrupt stays active
+until you reset its processor.
 
 An `Acknowledged` from before its processor's latest reset is stale. You still have to pass it to
 `end_of_interrupt` or `hand_back` on that processor, which uses it up, changes nothing and returns
 `:stale`. Do that in any order, at any time. If you keep a slot for each vector, as the demo does,
 empty the slots when you reset, since their vectors can be acknowledged again.
 
+## Lines and disabled vectors
+Every vector has a line on each processor, which starts deasserted. A vector is pending while its
+line is asserted, or a raise of it is waiting, or both. Acknowledging leaves the line alone, so the
+vector is offered again after each end of interrupt, until its device deasserts it. Deasserting never
+removes a raise or ends an active interrupt.
+
+**A line is simply on or off.** Asserts aren't counted, so devices that share one have to combine
+their states first, as in `controller.set_asserted(0, 80, disk_is_waiting or serial_is_waiting)`.
+
+Every vector starts enabled. A disabled one can be raised, asserted and deasserted, and is pending as
+usual, but the offer goes to the best of the rest. Once it's enabled it competes again. If it's
+active, it still sets the running priority, and ends or is handed back as usual.
+
 ## Several cores
 To let devices and other processors raise interrupts from any thread, share the controller. The
 `Processors` port has the calls above, apart from `processor` and `snapshot`. To read a processor
-without allocating, it has `mask(n)`, `running(n)` and `is_pending(n, vector)`. They fail for a bad
-`n`, and a vector that's out of range isn't pending. To take a snapshot, call
-`multicore.snapshot(n)`.
+without allocating, it has `mask(n)`, `running(n)`, `is_pending(n, vector)`, `is_asserted(n, vector)`
+and `is_disabled(n, vector)`. They fail for a bad `n`, and a vector that's out of range isn't
+pending, asserted or disabled. To take a snapshot, call `multicore.snapshot(n)`.
 
 ```stet
 import acme/vic { Config, Controller }
@@ -92,78 +107,89 @@ fn main() {
 ```
 
 Each call holds its processor's lock, so it can wait for another core's call on that processor.
-None of them allocates or frees while it holds the lock. A snapshot holds it only to copy a bit for
-each vector and 8 bytes for each active interrupt, into memory that it allocated beforehand. An
+None of them allocates or frees while it holds the lock. A snapshot holds it only to copy three bits
+for each vector and 8 bytes for each active interrupt, into memory that it allocated beforehand. An
 `atomic` block of your own holds the lock too, so don't allocate or take a snapshot inside one.
 
 A reset is one step, so a raise that races with it is either wiped or left pending. Another core's
-reset can withdraw an offer, or make the interrupt that a guest is handling stale.
+reset can withdraw an offer, or make the interrupt that a guest is handling stale. Deasserting and
+disabling can withdraw an offer too.
 
 Past 128 processors, two may share a lock. Waking a processor that's in its guest is your job: after
-a raise, see whether `offered` has something.
+you raise, assert or enable a vector, see whether `offered` has something.
 
 ## Speed and size
 These times are from bench/main.stet, on one x86-64 core with no locks.
 
 | Levels × vectors in each | `offered` | Raise, offer, acknowledge and end |
 |-|-:|-:|
-| 16 × 16 | 5 ns | 17 ns |
-| 256 × 256 | 6 ns | 24 ns |
-| 1,024 × 1,024 | 5 ns | 105 ns |
+| 16 × 16 | 3 ns | 15 ns |
+| 256 × 256 | 3 ns | 19 ns |
+| 1,024 × 1,024 | 3 ns | 90 ns |
 
-`acknowledge` reads up to one word for every 4,096 vectors, and `reset` writes about one for every 64.
-A guest's other calls take constant time. When four cores do nothing but interrupt each other, a
-shared call takes about 300 ns.
+`acknowledge` reads up to one word for every 4,096 vectors to find the next in line, however many are
+disabled. Deasserting or disabling the vector that's first in line makes the same search. `reset`
+writes about three words for every 64 vectors. A guest's other calls take constant time. When four
+cores do nothing but interrupt each other, a shared call takes about 300 ns.
 
-Three pauses grow with the number of vectors: an acknowledge, a reset, and a shared snapshot's hold
-on the lock. bench/pauses.stet times each on its worst input, with cold caches and the lock taken.
-These are the slowest of 75 calls on one x86-64 core. They're measurements, and not bounds.
+So these pauses grow with the number of vectors, as does a shared snapshot's hold on the lock.
+bench/pauses.stet times each on its worst input, with cold caches and the lock taken. These are the
+slowest of 75 calls on one x86-64 core. They're measurements, and not bounds.
 
-| Vectors | Levels × vectors in each | Acknowledge | Reset | Snapshot's hold |
-|-|-|-:|-:|-:|
-| 2^16 | 256 × 256 | 9 µs | 5 µs | 8 µs |
-| 2^16 | 65,536 × 1 | 3 µs | 4 µs | 0.13 ms |
-| 2^24 | 4,096 × 4,096 | 20 µs | 0.62 ms | 0.54 ms |
-| 2^24 | 16,777,216 × 1 | 30 µs | 0.43 ms | 27 ms |
-| 2^32 − 1 | 65,535 × 65,537 | 2.4 ms | 90 ms | 113 ms |
-| 2^32 − 1 | 16,843,009 × 255 | 2.0 ms | 82 ms | 145 ms |
+| Vectors | Levels × vectors in each | Acknowledge | Deassert | Disable | Reset | Snapshot's hold |
+|-|-|-:|-:|-:|-:|-:|
+| 2^16 | 256 × 256 | 3 µs | 5 µs | 3 µs | 10 µs | 11 µs |
+| 2^16 | 65,536 × 1 | 13 µs | 2 µs | 5 µs | 12 µs | 0.12 ms |
+| 2^24 | 4,096 × 4,096 | 10 µs | 19 µs | 19 µs | 0.99 ms | 1.4 ms |
+| 2^24 | 16,777,216 × 1 | 11 µs | 13 µs | 15 µs | 1.4 ms | 27 ms |
+| 2^32 − 1 | 65,535 × 65,537 | 1.7 ms | 1.8 ms | 1.8 ms | 269 ms | 313 ms |
+| 2^32 − 1 | 16,843,009 × 255 | 1.9 ms | 2.2 ms | 2.0 ms | 255 ms | 332 ms |
+
+The first three differ only by noise. Their medians are all about 1.2 ms at the largest size.
 
 A snapshot's worst case has every level active, and each adds about 1.5 ns. So 2^32 − 1 levels of one
 vector could hold the lock for some 7 s. That wasn't measured, since it takes over 64 GB.
 
-There can be up to 2^32 − 1 vectors, and as many processors. Each processor takes about a bit for
-each vector and 8 bytes for each level. `Controller.new` writes to all of that memory, so that no
-guest has to wait for a page to be mapped. If the system may swap, lock your memory too. A
-configuration that doesn't fit can end the process, unless you call `Controller.new` inside
-`tasks.isolated` with a limit on memory.
+There can be up to 2^32 − 1 vectors, and as many processors. Each processor takes about four bits for
+each vector, which is 2.2 GB at most, and 8 bytes for each level. `Controller.new` writes to all of
+that memory, so that no guest has to wait for a page to be mapped. If the system may swap, lock your
+memory too. A configuration that doesn't fit can end the process, unless you call `Controller.new`
+inside `tasks.isolated` with a limit on memory.
 
 ## What's proved and what's tested
 Proved of a `Controller`, for every configuration and every order of calls:
-- The offer is the pending, unmasked interrupt of the highest level, with ties going to the lower
-  vector. There's an offer exactly when such an interrupt outranks everything that's active.
+- The offer is the pending, enabled, unmasked interrupt of the highest level, with ties going to the
+  lower vector. There's an offer exactly when such an interrupt outranks everything that's active.
 - An interrupt ends, or is handed back, exactly when it's the most recently activated one on that
   processor, carries that controller's id and isn't stale. So a lower level never completes first. A
   refusal changes nothing, gives the right reason and returns the interrupt.
-- A reset leaves nothing pending, active or masked. An interrupt is stale exactly when its processor
-  has been reset since it was acknowledged, provided that was fewer than 2^64 resets ago.
+- A reset leaves nothing raised, active, masked or disabled. An interrupt is stale exactly when its
+  processor has been reset since it was acknowledged, provided that was fewer than 2^64 resets ago.
 - Giving up a stale interrupt on its own processor returns `:stale` and changes nothing, even if its
   vector has been acknowledged again. Any other processor refuses it.
 - No vector is active twice, and nesting is never deeper than the number of levels.
-- Nothing starts out pending, active or masked. Only a raise or a hand-back makes a vector pending,
-  and only acknowledging it or a reset takes that away. A raise returns true exactly when it wasn't
-  pending.
-- Processor n always has number n and the configured layout, and a call on it leaves the others alone.
+- Nothing starts out pending, active, masked or disabled. A vector is pending exactly when its line
+  is asserted or a raise of it is waiting.
+- A raise waits until its vector is acknowledged or its processor is reset. It returns true exactly
+  when the vector wasn't pending. Nothing else adds one, except that a hand-back restores the raise
+  that its acknowledge used up.
+- Only `set_asserted` changes a line, and only `set_disabled` or a reset changes what's disabled.
+  Each of those two calls changes just that of its one vector, and returns true exactly when it did.
+  So disabling and enabling loses and invents nothing.
+- Processor n always has number n and the configured layout, and a call on it leaves the others
+  alone.
 - A call fails only for a number that's out of range. It then names that number, and changes nothing.
-- A snapshot lists every pending interrupt once, in the order of arbitration, and has the right
-  mask, masked interrupts, active interrupts and offer.
+- A snapshot lists every pending interrupt, asserted line and disabled vector once, in the order of
+  arbitration, and has the right mask, masked interrupts, active interrupts and offer.
 - The word-at-a-time search for the next pending vector finds what a vector-by-vector one does.
-- Raising, masking, offering, acknowledging, ending, handing back and resetting never allocate,
-  free, panic or loop forever.
+- Raising, asserting, deasserting, disabling, enabling, masking, offering, acknowledging, ending,
+  handing back and resetting never allocate, free, panic or loop forever.
 
 Proved of a shared controller, up to the `Processors` port:
 - `share` keeps every processor's state and place. Once a call has reached a processor, it does what
   the `Controller`'s call would, or is refused if that processor has another number.
-- `mask`, `running` and `is_pending` answer as a plain controller's processor does.
+- `mask`, `running`, `is_pending`, `is_asserted` and `is_disabled` answer as a plain controller's
+  processor does.
 - No call allocates, frees, panics or loops forever under a lock. How long a core waits for one isn't
   proved.
 - A snapshot that's built from what was copied under the lock shows the processor's state.
@@ -176,11 +202,13 @@ Only tested:
   that a snapshot shows a single moment.
 - That no method of `SharedProcessor` is left out of the proof about locks. test/lock_claims.stet
   fails if one lacks the claims, and needs `stet` on the PATH.
-- That a guest's calls, including a reset and the port's reads, cause no page faults. That's in
-  test/page_faults.stet, which only runs on Linux.
+- That a guest's calls, including a reset, `set_asserted`, `set_disabled` and the port's reads, cause
+  no page faults. That's in test/page_faults.stet, which only runs on Linux.
+- That a vector that's out of range reads as neither asserted nor disabled.
 - That snapshots don't stall a guest on real threads, in test/snapshot_stall.stet.
 - That a program doesn't compile if it drops, reuses or forges an `Acknowledged`, drops a stale one,
   or swaps a controller's processors. test/misuse.sh tries each, and needs `stet` on the PATH.
 - How a snapshot is printed, and which `ConfigError` a bad configuration gets.
 
-tests/model.tests also compares random runs with a plain model of the specification.
+tests/model.tests also compares random runs with a plain model of the specification. How long a call
+takes is only measured.
