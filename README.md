@@ -174,8 +174,8 @@ Proved of a `Controller`, for every configuration and every order of calls:
   when the vector wasn't pending. Nothing else adds one, except that a hand-back restores the raise
   that its acknowledge used up.
 - Only `set_asserted` changes a line, and only `set_disabled` or a reset changes what's disabled.
-  Each of those two calls changes just that of its one vector, and returns true exactly when it did.
-  So disabling and enabling loses and invents nothing.
+  Each of the two calls sets that one thing for its vector, leaves all else alone, and returns true
+  exactly when that was a change. So disabling and enabling loses and invents nothing.
 - Processor n always has number n and the configured layout, and a call on it leaves the others
   alone.
 - A call fails only for a number that's out of range. It then names that number, and changes nothing.
