@@ -53,6 +53,25 @@ pub fn snapshot(number: Int) -> Snapshot fails RangeError uses Processors {
   outline.snapshot(buffers.raised, buffers.asserted, buffers.disabled, buffers.stack)
 }
 
+// Does what `Controller.move_pending` does. It isn't an operation of the port, because it holds
+// both processors' locks, so that no other core finds the raise on both or on neither. It can't be
+// called inside another `atomic` block.
+pub fn move_pending(from: Int, to: Int, vector: Int) -> ignorable Bool fails RangeError
+    uses Processors {
+  atomic Processors[from, to] {
+    // A failure undoes nothing, so all that could fail is tested before the raise is removed.
+    from_layout = Processors.layout(from)
+    to_layout = Processors.layout(to)
+    if not (from_layout.has_vector(vector) and to_layout.has_vector(vector)) {
+      fail :no_such_vector(vector)
+    }
+
+    if from == to or not Processors.remove_raise(from, vector) { return false }
+    _ = Processors.raise(to, vector)
+    true
+  }
+}
+
 // A port picks from its list modulo the size. Without this test, a call for a processor that
 // doesn't exist would reach one that does.
 fn SharedProcessor.check_number(self, number: Int) fails RangeError {
@@ -279,6 +298,25 @@ pub fn SharedProcessor.is_disabled(self, number: Int, vector: Int) -> Bool fails
 
   @check_number(number)
   @cpu.is_disabled(vector)
+}
+
+// This is half of a move. By itself it would lose an interrupt, so users can't call it.
+internal fn SharedProcessor.remove_raise(edit self, number: Int, vector: Int) -> Bool
+    fails RangeError {
+  claim never allocates
+  claim never frees
+  claim terminates
+  claim if fails { identical(self, old self) }
+  claim if number != @cpu.number {
+    fails :no_such_processor(number)
+  } else if @cpu.layout.has_vector(vector) {
+    succeeds and @cpu.is_after_remove_raise(old @cpu, vector, result)
+  } else {
+    fails :no_such_vector(vector)
+  }
+
+  @check_number(number)
+  @cpu.remove_raise(vector)
 }
 
 internal fn SharedProcessor.layout(self, number: Int) -> Layout fails RangeError {

@@ -55,11 +55,10 @@ pub fn Requests.raise(edit self, rank: Size) -> ignorable Bool {
   is_new
 }
 
-// Uses up any raise of the best rank, and returns whether there was one.
-pub fn Requests.use_best_raise(edit self) -> Bool {
-  require @best() < @size()
+// Removes any raise of a rank, and returns whether there was one.
+pub fn Requests.remove_raise(edit self, rank: Int) -> Bool {
+  require 0 <= rank < @size()
 
-  rank = @ready.best
   was_raised = @raised.has(rank)
   @raised.clear(rank)
   if not @asserted.has(rank) { @ready.put(rank, false) }

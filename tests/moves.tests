@@ -1,0 +1,180 @@
+import vic { Snapshot }
+import vic/multicore { Processors }
+import ./subject { Subject, expect_done, new_controller }
+
+with Processors = multicore.share(new_controller(processors: 3))
+
+fn new_subject() -> Subject { Subject.new(is_shared: each(false, true), processors: 3) }
+
+fn all_pending(subject: Subject) -> List<List<u32>> {
+  List.filled_by(3, number => subject.pending(number))
+}
+
+fn all_snapshots(subject: Subject) -> List<Snapshot> {
+  List.filled_by(3, number => subject.snapshot(number))
+}
+
+test "a move takes one vector off the first processor, and makes it pending on the second" {
+  var subject = new_subject()
+  subject.raise(80)
+  subject.raise(33)
+  expect subject.move(80, from: 0, to: 1)
+  expect subject.offered(0) == 33 and subject.offered(1) == 80 and subject.offered(2) is none
+  expect all_pending(subject) == [[33], [80], []]
+  expect not subject.move(80, from: 0, to: 1)
+  expect subject.move(80, from: 1, to: 2)
+  expect all_pending(subject) == [[33], [], [80]]
+}
+
+test "a moved raise and one that already waits count as one" {
+  var subject = new_subject()
+  subject.raise(80)
+  subject.raise(80, number: 1)
+  expect subject.move(80, from: 0, to: 1)
+  interrupt = subject.expect_acknowledge(80, number: 1)
+  expect_done(subject.end_of_interrupt(interrupt, number: 1))
+  expect all_pending(subject) == [[], [], []]
+}
+
+test "a masked and disabled vector moves, and leaves those settings behind" {
+  var subject = new_subject()
+  subject.raise(80)
+  subject.disable(80)
+  subject.set_mask(16)
+  expect subject.move(80, from: 0, to: 1)
+  expect subject.offered(1) == 80
+  expect subject.pending(0).is_empty()
+    and subject.snapshot(0).mask == 16
+    and subject.is_disabled(80)
+  expect not subject.is_disabled(80, number: 1) and subject.snapshot(1).mask == 0
+}
+
+test "a moved interrupt competes like any other on the second processor" {
+  var subject = new_subject()
+  subject.disable(96, number: 1)
+  subject.raise(81, number: 1)
+  running = subject.expect_acknowledge(81, number: 1)
+  for vector in [80, 96, 224] { subject.raise(vector) }
+  for vector in [80, 96] { expect subject.move(vector, from: 0, to: 1) }
+  expect subject.offered(1) is none
+  subject.enable(96, number: 1)
+  expect subject.offered(1) == 96
+  expect subject.move(224, from: 0, to: 1)
+  expect subject.offered(1) == 224
+  expect_done(subject.end_of_interrupt(running, number: 1))
+}
+
+test "the second processor's mask holds back a moved interrupt" {
+  var subject = new_subject()
+  subject.set_mask(6)
+  subject.raise(80, number: 1)
+  expect subject.move(80, from: 1, to: 0)
+  expect subject.offered(0) is none and all_pending(subject) == [[80], [], []]
+}
+
+test "an active interrupt doesn't move, but a later raise of its vector does" {
+  var subject = new_subject()
+  subject.raise(80)
+  running = subject.expect_acknowledge(80)
+  expect not subject.move(80, from: 0, to: 1)
+  subject.raise(80)
+  expect subject.move(80, from: 0, to: 1)
+  expect subject.active() == [80] and subject.offered(1) == 80
+  expect_done(subject.end_of_interrupt(running))
+  expect subject.offered(0) is none
+}
+
+test "a hand-back restores its raise where it was acknowledged, from where it can move" {
+  var subject = new_subject()
+  subject.raise(80)
+  running = subject.expect_acknowledge(80)
+  subject.raise(80)
+  expect subject.move(80, from: 0, to: 1)
+  expect_done(subject.hand_back(running))
+  expect all_pending(subject) == [[80], [80], []]
+  expect subject.move(80, from: 0, to: 1)
+  expect all_pending(subject) == [[], [80], []]
+}
+
+test "a move to the same processor, or of a vector that isn't pending, changes nothing" {
+  var subject = new_subject()
+  subject.raise(80)
+  before = all_snapshots(subject)
+  expect not subject.move(80, from: 0, to: 0)
+  expect subject.offered(0) == 80
+  expect not subject.move(81, from: 0, to: 1)
+  expect subject.pending(1).is_empty() and all_snapshots(subject) == before
+}
+
+// Returns what a move fails with, in words.
+fn failure(edit subject: Subject, vector: Int, from: Int, to: Int) -> Text {
+  is_moved = subject.move_pending(from, to, vector) catch e { return "{e}" }
+  panic("it returned {is_moved}")
+}
+
+test "a move names the first number that's out of range, and changes nothing" {
+  var subject = new_subject()
+  if each(false, true) {
+    for number in 0..3 { subject.raise(80, number) }
+  }
+
+  before = all_snapshots(subject)
+  expect failure(edit subject, 80, from: 3, to: 1) == "there is no processor 3"
+  expect failure(edit subject, 80, from: 0, to: -1) == "there is no processor -1"
+  expect failure(edit subject, 256, from: 0, to: 1) == "there is no vector 256"
+  expect failure(edit subject, 256, from: 0, to: 0) == "there is no vector 256"
+  expect failure(edit subject, 256, from: 4, to: 5) == "there is no processor 4"
+  expect failure(edit subject, 256, from: 0, to: 5) == "there is no processor 5"
+
+  // A port would take each of these for a processor that exists.
+  for bad in [3, 4, -1, 1 << 32, Int.min_value(), Int.max_value()] {
+    for (from, to) in [(bad, 0), (0, bad), (bad, bad)] {
+      expect failure(edit subject, 80, from, to) == "there is no processor {bad}"
+    }
+  }
+
+  for bad in [-1, (1 << 32) + 80, Int.min_value(), Int.max_value()] {
+    expect failure(edit subject, bad, from: 0, to: 1) == "there is no vector {bad}"
+  }
+
+  expect all_snapshots(subject) == before
+}
+
+test "a vector that's pending only by its line doesn't move" {
+  var subject = new_subject()
+  subject.assert(80)
+  before = all_snapshots(subject)
+  expect not subject.move(80, from: 0, to: 1)
+  expect all_snapshots(subject) == before
+}
+
+test "a raise moves from under an asserted line, which stays and keeps the vector pending" {
+  var subject = new_subject()
+  subject.assert(80)
+  subject.raise(80)
+  expect subject.move(80, from: 0, to: 1)
+  expect subject.offered(0) == 80 and subject.offered(1) == 80
+  expect subject.is_asserted(80) and not subject.is_asserted(80, number: 1)
+  subject.deassert(80)
+  expect all_pending(subject) == [[], [80], []]
+}
+
+test "a raise that's moved to an asserted line outlasts it" {
+  var subject = new_subject()
+  subject.assert(80)
+  subject.raise(80, number: 1)
+  expect subject.move(80, from: 1, to: 0)
+  subject.deassert(80)
+  expect all_pending(subject) == [[80], [], []]
+}
+
+test "a move between two controllers' processors loses nothing if the second lacks the vector" {
+  var mixed = multicore.share(new_controller())
+  var smaller = multicore.share(new_controller(levels: 2))
+  swap(edit mixed[1], edit smaller[1])
+  with Processors = mixed {
+    expect Processors.raise(0, 80)
+    expect multicore.move_pending(0, 1, 80) fails :no_such_vector(80)
+    expect Processors.is_pending(0, 80)
+  }
+}
