@@ -2,7 +2,7 @@
 // words of the specification.
 
 import random
-import vic { Acknowledged, Config, Controller, Ending, Interrupt, Snapshot }
+import vic { Acknowledged, Config, Controller, Ending, Interrupt, RangeError, Snapshot }
 
 type Model {
   config: Config,
@@ -204,6 +204,39 @@ fn Pair.take_vector_step(edit self, edit controller: Controller, edit rng: rando
     and cpu.is_disabled(vector) == @model.disabled.has(vector)
 }
 
+// Moves a vector, which is usually one that's in use, between any two numbers.
+fn take_move_step(edit pairs: List<Pair>, edit controller: Controller, edit rng: random.Rng) {
+  (from, to) = if rng.below(4) == 0 {
+    (rng.below(4) - 1, rng.below(4) - 1)
+  } else if rng.below(2) == 0 {
+    (0, 1)
+  } else {
+    (1, 0)
+  }
+
+  model = pairs[rng.below(2)].model
+  vector = rng.choice(model.pending().keys() + model.active)
+    else (rng.below(controller.layout.vector_count() + 2) - 1)
+  error: RangeError? = if [from, to].first_where(number => pairs.get(number) is none) is some(bad) {
+    :no_such_processor(bad)
+  } else if not model.has_vector(vector) {
+    :no_such_vector(vector)
+  } else {
+    none
+  }
+
+  is_moved = controller.move_pending(from, to, vector) catch e {
+    expect error == e
+    return
+  }
+
+  expect error is none and is_moved == (from != to and pairs[from].model.raised.has(vector))
+  if is_moved {
+    put(edit pairs[from].model.raised, vector, false)
+    put(edit pairs[to].model.raised, vector, true)
+  }
+}
+
 fn Model.interrupt(self, vector: Int) -> Interrupt {
   Interrupt { vector: u32(vector), level: u32(@level(vector)) }
 }
@@ -239,6 +272,8 @@ fn compare(levels: Int, vectors_per_level: Int, seed: u32, has_resets: Bool, onl
       pairs[number].take_reset_step(edit controller, edit rng)
     } else if not only_raises and rng.below(3) == 0 {
       pairs[number].take_vector_step(edit controller, edit rng)
+    } else if not only_raises and rng.below(6) == 0 {
+      take_move_step(edit pairs, edit controller, edit rng)
     } else {
       pairs[number].take_random_step(edit controller, edit rng)
     }

@@ -1,3 +1,4 @@
+import cores
 import vic { Snapshot }
 import vic/multicore { Processors }
 import ./subject { Subject, expect_done, new_controller }
@@ -177,4 +178,53 @@ test "a move between two controllers' processors loses nothing if the second lac
     expect multicore.move_pending(0, 1, 80) fails :no_such_vector(80)
     expect Processors.is_pending(0, 80)
   }
+}
+
+// Returns the processors that have 80 pending, at a single moment.
+fn holders() -> List<Int> {
+  atomic Processors {
+    [0, 1, 2].filter(number => Processors.is_pending(number, 80))
+  }
+}
+
+test "when moves race, no core finds the raise on two processors or on none" {
+  expect Processors.raise(0, 80)
+  moves = [(0, 1), (1, 0), (0, 2)]
+  simulate(only: [], () => cores.each(4, core => if moves.get(core) is some((from, to)) {
+    multicore.move_pending(from, to, 80)
+  } else {
+    expect holders().size == 1
+  }))
+
+  expect holders().size == 1
+}
+
+// Acknowledges and ends any offered interrupt, and returns whether there was one.
+fn handle_one(number: Int) -> Bool {
+  interrupt = Processors.acknowledge(number) else return false
+  expect_done(Processors.end_of_interrupt(number, interrupt))
+  true
+}
+
+test "an interrupt whose move races with both guests is handled exactly once" {
+  expect Processors.raise(0, 80)
+  answers = simulate(only: [], () => cores.map([0, 1, 2], core => {
+    if core == 2 { multicore.move_pending(0, 1, 80) } else { handle_one(core) }
+  }))
+
+  [on_first, on_second, is_moved] = answers else panic("a core didn't answer")
+  expect on_first != is_moved
+  expect [on_first, on_second, handle_one(1)].count(is_handled => is_handled) == 1
+  expect holders().is_empty()
+}
+
+test "a raise that's being moved doesn't survive a reset of both processors" {
+  expect Processors.raise(0, 80)
+  simulate(only: [], () => cores.each(2, core => if core == 0 {
+    multicore.move_pending(0, 1, 80)
+  } else {
+    for number in [0, 1] { Processors.reset(number) }
+  }))
+
+  expect holders().is_empty()
 }

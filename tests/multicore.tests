@@ -110,6 +110,7 @@ fn take_random_step(
       plain.reset(number)
     }
     _ if not only_raises and rng.below(3) == 0 => change_vector(edit plain, number, edit rng)
+    _ if not only_raises and rng.below(6) == 0 => move_vector(edit plain, number, edit rng)
     0 | 1 => {
       vector = rng.below(plain.layout.vector_count())
       expect Processors.raise(number, vector) == plain.raise(number, vector)
@@ -155,6 +156,14 @@ fn change_vector(edit plain: Controller, number: Int, edit rng: random.Rng) {
     expect Processors.set_disabled(number, vector, is_on)
       == plain.set_disabled(number, vector, is_on)
   }
+}
+
+// It picks a vector that's pending, if there is one.
+fn move_vector(edit plain: Controller, from: Int, edit rng: random.Rng) {
+  to = rng.below(plain.processor_count())
+  vector = rng.choice(multicore.snapshot(from).pending)?.vector else 0
+  expect multicore.move_pending(from, to, vector) == plain.move_pending(from, to, vector)
+  expect plain.processor(to)?.snapshot() == multicore.snapshot(to)
 }
 
 fn end(edit controller: Controller, edit held: List<Twins>, at: Int, hands_back: Bool) {
