@@ -63,6 +63,29 @@ fn most_vectors() {
   }
 }
 
+// Each vector that's moved passes the offer to the next.
+fn move_most_vectors() {
+  config = Config { levels: 65_535, vectors_per_level: 65_537, processors: 2 }
+  var controller = Controller.new(config)
+  in_order: List<u32> = [0xfffe_fffe, 0xffff_fffe, 0x8000_0000, 0, 65_536]
+  for vector in in_order { controller.raise(0, vector) }
+  for vector in in_order {
+    if controller.offered(0)?.vector != vector { panic("{vector} wasn't next") }
+    if not controller.move_pending(0, 1, vector) { panic("{vector} didn't move") }
+  }
+
+  with Processors = multicore.share(controller) {
+    if Processors.offered(0) is not none { panic("a vector was left behind") }
+    for vector in in_order {
+      if Processors.offered(1)?.vector != vector { panic("{vector} didn't arrive") }
+      if not multicore.move_pending(1, 0, vector) { panic("{vector} didn't move back") }
+    }
+
+    if Processors.offered(1) is not none { panic("a vector was left behind") }
+    if not in_order.all(vector => Processors.is_pending(0, vector)) { panic("a move lost one") }
+  }
+}
+
 // This would take many minutes if an acknowledge had to step over each disabled vector.
 fn many_disabled() {
   var controller = Controller.new(Config { levels: 4096, vectors_per_level: 4096, processors: 1 })
@@ -116,10 +139,20 @@ fn many_processors() {
       panic("processor {number} has the wrong offer")
     }
   }
+
+  // One interrupt visits every processor.
+  with Processors = multicore.share(controller) {
+    for to in 1..processors {
+      if not multicore.move_pending(to - 1, to, 0) { panic("it didn't reach processor {to}") }
+    }
+
+    if not Processors.is_pending(processors - 1, 0) { panic("a move lost it") }
+  }
 }
 
 fn main() {
   most_vectors()
+  move_most_vectors()
   many_disabled()
   deep_nest()
   many_processors()

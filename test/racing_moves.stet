@@ -1,0 +1,55 @@
+// Runs four guests on real threads, which move interrupts among their processors in every direction
+// while they handle them. Each vector is raised once, and again only after it has been handled, so
+// it has to end up pending on exactly one processor.
+
+import cores
+import random
+import vic { Config, Controller }
+import vic/multicore { Processors }
+
+// Past 128 processors two may share a lock, and a move between those mustn't wait for itself.
+const guests = [0, 1, 128, 129]
+const vectors = 4
+const rounds = 200_000
+
+// Makes a move and handles any offer, and returns whether anything moved. The claims have to be in
+// a program, because the package alone can't say who provides the port.
+fn run_round(number: Int, edit rng: random.Rng) -> Bool {
+  claim never allocates
+  claim never frees
+
+  from = guests[rng.below(guests.size)]
+  to = guests[rng.below(guests.size)]
+  is_moved = multicore.move_pending(from, to, rng.below(vectors))
+  if Processors.acknowledge(number) is some(interrupt) {
+    vector = interrupt.vector
+    :done = Processors.end_of_interrupt(number, interrupt) else panic("it didn't end")
+    if not Processors.raise(to, vector) { panic("an interrupt was duplicated") }
+  }
+
+  is_moved
+}
+
+// Returns how many interrupts it moved.
+fn run_guest(number: Int) -> Int {
+  var rng = random.new(number), moved = 0
+  for _ in 0..rounds {
+    if run_round(number, edit rng) { moved += 1 }
+  }
+
+  moved
+}
+
+fn main() -> u8 {
+  var controller = Controller.new(Config { levels: vectors, vectors_per_level: 1, processors: 130 })
+  for vector in 0..vectors { controller.raise(0, vector) }
+  with Processors = multicore.share(controller) {
+    moved = cores.map(guests, number => run_guest(number)).sum()
+    pending = guests
+      .flat_map(number => multicore.snapshot(number).pending)
+      .map(interrupt => Int(interrupt.vector))
+      .sorted()
+    Console.print("{moved} moved, and {pending} still pending")
+    if moved > 0 and pending == List.filled_by(vectors, vector => vector) { 0 } else { 1 }
+  }
+}
