@@ -1,6 +1,6 @@
 // Times the calls that take longer with more vectors, each on its worst input and with cold
 // caches. They go through the port, so each time is also how long a lock is held. Build it with
-// optimization, and run it with no arguments. It takes about 5 GB of memory.
+// optimization, and run it with no arguments. It takes about 7 GB of memory.
 
 import /multicore { Processors }
 import /snapshot { Buffers }
@@ -49,7 +49,7 @@ fn time_acknowledge(most_urgent: Int, edit scratch: [u64]) -> Duration {
   })
 }
 
-// These two make the same search. Disabled vectors aren't in it, so they couldn't lengthen it.
+// These three make the same search. Disabled vectors aren't in it, so they couldn't lengthen it.
 fn time_deassert(most_urgent: Int, edit scratch: [u64]) -> Duration {
   set_asserted(most_urgent, true)
   time_cold(edit scratch, () => set_asserted(most_urgent, false))
@@ -60,6 +60,16 @@ fn time_disable(most_urgent: Int, edit scratch: [u64]) -> Duration {
   time = time_cold(edit scratch, () => set_disabled(most_urgent, true))
   set_asserted(most_urgent, false)
   set_disabled(most_urgent, false)
+  time
+}
+
+fn time_move(most_urgent: Int, edit scratch: [u64]) -> Duration {
+  raise(most_urgent)
+  time = time_cold(edit scratch, () => {
+    multicore.move_pending(0, 1, most_urgent) catch e { panic("{e}") }
+  })
+
+  Processors.reset(1) catch e { panic("{e}") }
   time
 }
 
@@ -84,7 +94,7 @@ fn time_copy(edit buffers: Buffers, edit scratch: [u64]) -> Duration {
 }
 
 fn time_layout(levels: Int, vectors_per_level: Int, edit scratch: [u64]) {
-  config = Config { levels, vectors_per_level, processors: 1 }
+  config = Config { levels, vectors_per_level, processors: 2 }
   controller = Controller.new(config)
   var buffers = Buffers.new(controller.layout)
   most_urgent = (levels - 1) * vectors_per_level
@@ -93,6 +103,7 @@ fn time_layout(levels: Int, vectors_per_level: Int, edit scratch: [u64]) {
     report("acknowledge", List.filled_by(samples, _ => time_acknowledge(most_urgent, edit scratch)))
     report("deassert", List.filled_by(samples, _ => time_deassert(most_urgent, edit scratch)))
     report("disable", List.filled_by(samples, _ => time_disable(most_urgent, edit scratch)))
+    report("move", List.filled_by(samples, _ => time_move(most_urgent, edit scratch)))
     report("reset", List.filled_by(samples, _ => time_reset(edit scratch)))
 
     // A snapshot has the most to copy when every level is active.
