@@ -51,6 +51,7 @@ refuse it.
 | On a `Controller` | What it does |
 |-|-|
 | `raise(n, vector)` | Makes the vector pending until it's acknowledged. Returns false if it already was, by a raise or by its line. Two raises that wait count as one. |
+| `move_pending(from, to, vector)` | Moves the vector's waiting raise from one processor to another. Returns whether it moved one. |
 | `set_asserted(n, vector, is_asserted)` | Asserts or deasserts the vector's line. Returns whether that changed it. |
 | `set_disabled(n, vector, is_disabled)` | Disables or enables the vector. Returns whether that changed it. |
 | `set_mask(n, mask)` | Holds back the levels below `mask`. 0 masks nothing, and `levels` masks everything. |
@@ -85,12 +86,27 @@ Every vector starts enabled. A disabled one can be raised, asserted and deassert
 usual, but the offer goes to the best of the rest. Once it's enabled it competes again. If it's
 active, it still sets the running priority, and ends or is handed back as usual.
 
+## Moving a pending interrupt
+When a guest points a device at another processor, or takes one offline, `move_pending(from, to,
+vector)` makes the pending interrupt follow. It moves even if it's masked or disabled on `from`, and
+then competes like any other on `to`. If a raise already waits there, the two count as one. Masks and
+disabled vectors stay where they are, and an active interrupt ends where it was acknowledged. If you
+hand one back, it's pending there again, so do that before you move it.
+
+The call returns false and changes nothing if no raise is waiting on `from`, or if `from` is `to`. It
+fails for the first of its three numbers that's out of range, whether or not anything is pending.
+
+**An asserted line doesn't move.** It keeps its vector pending on `from`, even if a raise moves, and
+by itself gives the call nothing to move. To point such a device at another processor, deassert its
+old line and assert its new one.
+
 ## Several cores
 To let devices and other processors raise interrupts from any thread, share the controller. The
-`Processors` port has the calls above, apart from `processor` and `snapshot`. To read a processor
-without allocating, it has `mask(n)`, `running(n)`, `is_pending(n, vector)`, `is_asserted(n, vector)`
-and `is_disabled(n, vector)`. They fail for a bad `n`, and a vector that's out of range isn't
-pending, asserted or disabled. To take a snapshot, call `multicore.snapshot(n)`.
+`Processors` port has the calls above, apart from `move_pending`, `processor` and `snapshot`. To read
+a processor without allocating, it has `mask(n)`, `running(n)`, `is_pending(n, vector)`,
+`is_asserted(n, vector)` and `is_disabled(n, vector)`. They fail for a bad `n`, and a vector that's
+out of range isn't pending, asserted or disabled. To move an interrupt, call
+`multicore.move_pending(from, to, vector)`, and to take a snapshot, call `multicore.snapshot(n)`.
 
 ```stet
 import acme/vic { Config, Controller }
@@ -111,12 +127,15 @@ None of them allocates or frees while it holds the lock. A snapshot holds it onl
 for each vector and 8 bytes for each active interrupt, into memory that it allocated beforehand. An
 `atomic` block of your own holds the lock too, so don't allocate or take a snapshot inside one.
 
+A move holds both processors' locks, so no other core finds the raise on both or on neither. It's an
+`atomic` block itself, so the compiler won't let you call it inside one of yours.
+
 A reset is one step, so a raise that races with it is either wiped or left pending. Another core's
-reset can withdraw an offer, or make the interrupt that a guest is handling stale. Deasserting and
-disabling can withdraw an offer too.
+reset can withdraw an offer, or make the interrupt that a guest is handling stale. Deasserting,
+disabling and moving can withdraw an offer too.
 
 Past 128 processors, two may share a lock. Waking a processor that's in its guest is your job: after
-you raise, assert or enable a vector, see whether `offered` has something.
+you raise, assert, enable or move a vector, see whether `offered` has something.
 
 ## Speed and size
 These times are from bench/main.stet, on one x86-64 core with no locks.
@@ -128,24 +147,24 @@ These times are from bench/main.stet, on one x86-64 core with no locks.
 | 1,024 × 1,024 | 3 ns | 90 ns |
 
 `acknowledge` reads up to one word for every 4,096 vectors to find the next in line, however many are
-disabled. Deasserting or disabling the vector that's first in line makes the same search. `reset`
-writes about three words for every 64 vectors. A guest's other calls take constant time. When four
-cores do nothing but interrupt each other, a shared call takes about 300 ns.
+disabled. Deasserting, disabling or moving the vector that's first in line makes the same search.
+`reset` writes about three words for every 64 vectors. A guest's other calls take constant time. When
+four cores do nothing but interrupt each other, a shared call takes about 300 ns.
 
 So these pauses grow with the number of vectors, as does a shared snapshot's hold on the lock.
 bench/pauses.stet times each on its worst input, with cold caches and the lock taken. These are the
 slowest of 75 calls on one x86-64 core. They're measurements, and not bounds.
 
-| Vectors | Levels × vectors in each | Acknowledge | Deassert | Disable | Reset | Snapshot's hold |
-|-|-|-:|-:|-:|-:|-:|
-| 2^16 | 256 × 256 | 3 µs | 5 µs | 3 µs | 10 µs | 11 µs |
-| 2^16 | 65,536 × 1 | 13 µs | 2 µs | 5 µs | 12 µs | 0.12 ms |
-| 2^24 | 4,096 × 4,096 | 10 µs | 19 µs | 19 µs | 0.99 ms | 1.4 ms |
-| 2^24 | 16,777,216 × 1 | 11 µs | 13 µs | 15 µs | 1.4 ms | 27 ms |
-| 2^32 − 1 | 65,535 × 65,537 | 1.7 ms | 1.8 ms | 1.8 ms | 269 ms | 313 ms |
-| 2^32 − 1 | 16,843,009 × 255 | 1.9 ms | 2.2 ms | 2.0 ms | 255 ms | 332 ms |
+| Vectors | Levels × vectors in each | Acknowledge | Deassert | Disable | Move | Reset | Snapshot's hold |
+|-|-|-:|-:|-:|-:|-:|-:|
+| 2^16 | 256 × 256 | 3 µs | 5 µs | 3 µs | 3 µs | 10 µs | 11 µs |
+| 2^16 | 65,536 × 1 | 13 µs | 2 µs | 5 µs | 3 µs | 12 µs | 0.12 ms |
+| 2^24 | 4,096 × 4,096 | 10 µs | 19 µs | 19 µs | 13 µs | 0.99 ms | 1.4 ms |
+| 2^24 | 16,777,216 × 1 | 11 µs | 13 µs | 15 µs | 35 µs | 1.4 ms | 27 ms |
+| 2^32 − 1 | 65,535 × 65,537 | 1.7 ms | 1.8 ms | 1.8 ms | 1.9 ms | 269 ms | 313 ms |
+| 2^32 − 1 | 16,843,009 × 255 | 1.9 ms | 2.2 ms | 2.0 ms | 2.1 ms | 255 ms | 332 ms |
 
-The first three differ only by noise. Their medians are all about 1.2 ms at the largest size.
+The first four differ only by noise. Their medians are all about 1.2 ms at the largest size.
 
 A snapshot's worst case has every level active, and each adds about 1.5 ns. So 2^32 − 1 levels of one
 vector could hold the lock for some 7 s. That wasn't measured, since it takes over 64 GB.
@@ -170,40 +189,49 @@ Proved of a `Controller`, for every configuration and every order of calls:
 - No vector is active twice, and nesting is never deeper than the number of levels.
 - Nothing starts out pending, active, masked or disabled. A vector is pending exactly when its line
   is asserted or a raise of it is waiting.
-- A raise waits until its vector is acknowledged or its processor is reset. It returns true exactly
-  when the vector wasn't pending. Nothing else adds one, except that a hand-back restores the raise
-  that its acknowledge used up.
+- A raise waits until its vector is acknowledged or moved, or its processor is reset. It returns true
+  exactly when the vector wasn't pending. Nothing else adds one, except a move, and a hand-back,
+  which restores the raise that its acknowledge used up.
+- A move returns true exactly when the two processors differ and a raise of the vector waits on the
+  first. That raise then waits on the second and not on the first, and no other raise, line, mask,
+  disabled vector, active interrupt or processor changes. A move that returns false changes nothing.
 - Only `set_asserted` changes a line, and only `set_disabled` or a reset changes what's disabled.
   Each of the two calls sets that one thing for its vector, leaves all else alone, and returns true
   exactly when that was a change. So disabling and enabling loses and invents nothing.
-- Processor n always has number n and the configured layout, and a call on it leaves the others
-  alone.
-- A call fails only for a number that's out of range. It then names that number, and changes nothing.
+- Processor n always has number n and the configured layout, and a call leaves alone the processors
+  that it doesn't name.
+- A call fails only for a number that's out of range. It then names the first such number, and
+  changes nothing.
 - A snapshot lists every pending interrupt, asserted line and disabled vector once, in the order of
   arbitration, and has the right mask, masked interrupts, active interrupts and offer.
 - The word-at-a-time search for the next pending vector finds what a vector-by-vector one does.
 - Raising, asserting, deasserting, disabling, enabling, masking, offering, acknowledging, ending,
-  handing back and resetting never allocate, free, panic or loop forever.
+  handing back, moving and resetting never allocate, free, panic or loop forever.
 
 Proved of a shared controller, up to the `Processors` port:
 - `share` keeps every processor's state and place. Once a call has reached a processor, it does what
   the `Controller`'s call would, or is refused if that processor has another number.
 - `mask`, `running`, `is_pending`, `is_asserted` and `is_disabled` answer as a plain controller's
   processor does.
-- No call allocates, frees, panics or loops forever under a lock. How long a core waits for one isn't
-  proved.
+- No call of the port allocates, frees, panics or loops forever under a lock. How long a core waits
+  for one isn't proved.
+- `multicore.move_pending` never allocates, frees or panics, and only calls the processors whose
+  locks it holds.
 - A snapshot that's built from what was copied under the lock shows the processor's state.
 
 Only tested:
 - That two controllers have different ids, which rests on std's `tasks.Notify.new`.
-- That the port passes each call to the right processor, and that `multicore.snapshot` puts the
-  proved steps together properly. Random runs are compared with a plain controller.
-- That cores which race lose no interrupt unless a reset wipes it, that a reset is one step, and
-  that a snapshot shows a single moment.
+- That the port passes each call to the right processor, and that `multicore.snapshot` and
+  `multicore.move_pending` put the proved steps together properly. Random runs are compared with a
+  plain controller.
+- That cores which race lose no interrupt unless a reset wipes it, that a reset and a move are each
+  one step, and that a snapshot shows a single moment.
+- That a shared move always ends, even when others cross it or its two processors share a lock.
+  test/racing_moves.stet tries both on real threads.
 - That no method of `SharedProcessor` is left out of the proof about locks. test/lock_claims.stet
   fails if one lacks the claims, and needs `stet` on the PATH.
-- That a guest's calls, including a reset, `set_asserted`, `set_disabled` and the port's reads, cause
-  no page faults. That's in test/page_faults.stet, which only runs on Linux.
+- That a guest's calls, including a reset, a move, `set_asserted`, `set_disabled` and the port's
+  reads, cause no page faults. That's in test/page_faults.stet, which only runs on Linux.
 - That a vector that's out of range reads as neither asserted nor disabled.
 - That snapshots don't stall a guest on real threads, in test/snapshot_stall.stet.
 - That a program doesn't compile if it drops, reuses or forges an `Acknowledged`, drops a stale one,
