@@ -127,8 +127,12 @@ None of them allocates or frees while it holds the lock. A snapshot holds it onl
 for each vector and 8 bytes for each active interrupt, into memory that it allocated beforehand. An
 `atomic` block of your own holds the lock too, so don't allocate or take a snapshot inside one.
 
-A move holds both processors' locks, so no other core finds the raise on both or on neither. It's an
-`atomic` block itself, so the compiler won't let you call it inside one of yours.
+**A shared move is two steps.** It removes the raise under the first processor's lock, and then raises
+it under the second's. So it's never on both, but is on neither for a moment. Another core's move or
+reset can miss it then, so let moves finish before you reset a whole guest. A limit of
+`tasks.isolated` that stops the call there loses it. For one step, write
+`atomic Processors[from, to] { multicore.move_pending(from, to, vector) }`, though across cores the
+compiler won't accept that block under `claim never allocates`.
 
 A reset is one step, so a raise that races with it is either wiped or left pending. Another core's
 reset can withdraw an offer, or make the interrupt that a guest is handling stale. Deasserting,
@@ -215,8 +219,7 @@ Proved of a shared controller, up to the `Processors` port:
   processor does.
 - No call of the port allocates, frees, panics or loops forever under a lock. How long a core waits
   for one isn't proved.
-- `multicore.move_pending` never allocates, frees or panics, and only calls the processors whose
-  locks it holds.
+- `multicore.move_pending` never allocates, frees or panics.
 - A snapshot that's built from what was copied under the lock shows the processor's state.
 
 Only tested:
@@ -224,10 +227,9 @@ Only tested:
 - That the port passes each call to the right processor, and that `multicore.snapshot` and
   `multicore.move_pending` put the proved steps together properly. Random runs are compared with a
   plain controller.
-- That cores which race lose no interrupt unless a reset wipes it, that a reset and a move are each
-  one step, and that a snapshot shows a single moment.
-- That a shared move always ends, even when others cross it or its two processors share a lock.
-  test/racing_moves.stet tries both on real threads.
+- That cores which race lose no interrupt unless a reset wipes it, that a reset is one step, and
+  that a snapshot shows a single moment.
+- That moves which race never duplicate an interrupt, and that one in an `atomic` block is one step.
 - That no method of `SharedProcessor` is left out of the proof about locks. test/lock_claims.stet
   fails if one lacks the claims, and needs `stet` on the PATH.
 - That a guest's calls, including a reset, a move, `set_asserted`, `set_disabled` and the port's

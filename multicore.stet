@@ -53,23 +53,21 @@ pub fn snapshot(number: Int) -> Snapshot fails RangeError uses Processors {
   outline.snapshot(buffers.raised, buffers.asserted, buffers.disabled, buffers.stack)
 }
 
-// Does what `Controller.move_pending` does. It isn't an operation of the port, because it holds
-// both processors' locks, so that no other core finds the raise on both or on neither. It can't be
-// called inside another `atomic` block.
+// Does what `Controller.move_pending` does. It isn't an operation of the port, because it changes
+// two processors. It locks one at a time, so the raise is on neither for a moment, and never on
+// both. An `atomic` block would close that gap, but may allocate, which a guest's exit mustn't.
 pub fn move_pending(from: Int, to: Int, vector: Int) -> ignorable Bool fails RangeError
     uses Processors {
-  atomic Processors[from, to] {
-    // A failure undoes nothing, so all that could fail is tested before the raise is removed.
-    from_layout = Processors.layout(from)
-    to_layout = Processors.layout(to)
-    if not (from_layout.has_vector(vector) and to_layout.has_vector(vector)) {
-      fail :no_such_vector(vector)
-    }
-
-    if from == to or not Processors.remove_raise(from, vector) { return false }
-    _ = Processors.raise(to, vector)
-    true
+  // All that could fail is tested before the raise is removed, or a failure would lose it.
+  from_layout = Processors.layout(from)
+  to_layout = Processors.layout(to)
+  if not (from_layout.has_vector(vector) and to_layout.has_vector(vector)) {
+    fail :no_such_vector(vector)
   }
+
+  if from == to or not Processors.remove_raise(from, vector) { return false }
+  _ = Processors.raise(to, vector)
+  true
 }
 
 // A port picks from its list modulo the size. Without this test, a call for a processor that

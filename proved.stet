@@ -239,7 +239,7 @@ spec fn is_pending_on(controller: Controller, number: Int, vector: Int) -> Bool 
   controller.processor(number) is some(cpu) and cpu.is_pending(vector)
 }
 
-// A shared move, with any numbers at all. It only calls the processors whose locks it holds.
+// A shared move, with any numbers at all.
 pub fn move_shared(take all: List<SharedProcessor>, from: Int, to: Int, vector: Int) {
   require not all.is_empty()
   claim never panics

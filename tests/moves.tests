@@ -187,15 +187,34 @@ fn holders() -> List<Int> {
   }
 }
 
-test "when moves race, no core finds the raise on two processors or on none" {
+fn move(from: Int, to: Int, is_atomic: Bool) {
+  if is_atomic {
+    atomic Processors[from, to] { multicore.move_pending(from, to, 80) }
+  } else {
+    multicore.move_pending(from, to, 80)
+  }
+}
+
+// Three cores move one raise about, and a fourth looks for it. Returns the holders that it saw.
+fn race_moves(is_atomic: Bool) -> List<Int> {
   expect Processors.raise(0, 80)
   moves = [(0, 1), (1, 0), (0, 2)]
-  simulate(only: [], () => cores.each(4, core => if moves.get(core) is some((from, to)) {
-    multicore.move_pending(from, to, 80)
-  } else {
-    expect holders().size == 1
+  seen = simulate(only: [], () => cores.map([0, 1, 2, 3], core => {
+    (from, to) = moves.get(core) else return holders()
+    move(from, to, is_atomic)
+    List<Int>()
   }))
 
+  seen[3]
+}
+
+test "when moves race, the raise is never on two processors, and ends up on one" {
+  expect race_moves(is_atomic: false).size <= 1
+  expect holders().size == 1
+}
+
+test "when moves in atomic blocks race, the raise is always on exactly one processor" {
+  expect race_moves(is_atomic: true).size == 1
   expect holders().size == 1
 }
 
@@ -218,10 +237,21 @@ test "an interrupt whose move races with both guests is handled exactly once" {
   expect holders().is_empty()
 }
 
-test "a raise that's being moved doesn't survive a reset of both processors" {
+test "a raise whose move races with a reset of the first processor is either wiped or moved" {
+  expect Processors.raise(0, 80)
+  answers = simulate(only: [], () => cores.map([0, 1], core => {
+    if core == 0 { return multicore.move_pending(0, 1, 80) }
+    Processors.reset(0)
+    false
+  }))
+
+  expect not Processors.is_pending(0, 80) and Processors.is_pending(1, 80) == answers[0]
+}
+
+test "a raise that's moved in an atomic block doesn't survive a reset of both processors" {
   expect Processors.raise(0, 80)
   simulate(only: [], () => cores.each(2, core => if core == 0 {
-    multicore.move_pending(0, 1, 80)
+    move(0, 1, is_atomic: true)
   } else {
     for number in [0, 1] { Processors.reset(number) }
   }))
