@@ -161,12 +161,12 @@ slowest of 75 calls on one x86-64 core. They're measurements, and not bounds.
 
 | Vectors | Levels × vectors in each | Acknowledge | Deassert | Disable | Move | Reset | Snapshot's hold |
 |-|-|-:|-:|-:|-:|-:|-:|
-| 2^16 | 256 × 256 | 3 µs | 5 µs | 3 µs | 3 µs | 10 µs | 11 µs |
-| 2^16 | 65,536 × 1 | 13 µs | 2 µs | 5 µs | 3 µs | 12 µs | 0.12 ms |
-| 2^24 | 4,096 × 4,096 | 10 µs | 19 µs | 19 µs | 13 µs | 0.99 ms | 1.4 ms |
-| 2^24 | 16,777,216 × 1 | 11 µs | 13 µs | 15 µs | 35 µs | 1.4 ms | 27 ms |
-| 2^32 − 1 | 65,535 × 65,537 | 1.7 ms | 1.8 ms | 1.8 ms | 1.9 ms | 269 ms | 313 ms |
-| 2^32 − 1 | 16,843,009 × 255 | 1.9 ms | 2.2 ms | 2.0 ms | 2.1 ms | 255 ms | 332 ms |
+| 2^16 | 256 × 256 | 3 µs | 5 µs | 3 µs | 4 µs | 10 µs | 11 µs |
+| 2^16 | 65,536 × 1 | 13 µs | 2 µs | 5 µs | 18 µs | 12 µs | 0.12 ms |
+| 2^24 | 4,096 × 4,096 | 10 µs | 19 µs | 19 µs | 47 µs | 0.99 ms | 1.4 ms |
+| 2^24 | 16,777,216 × 1 | 11 µs | 13 µs | 15 µs | 27 µs | 1.4 ms | 27 ms |
+| 2^32 − 1 | 65,535 × 65,537 | 1.7 ms | 1.8 ms | 1.8 ms | 2.2 ms | 269 ms | 313 ms |
+| 2^32 − 1 | 16,843,009 × 255 | 1.9 ms | 2.2 ms | 2.0 ms | 1.7 ms | 255 ms | 332 ms |
 
 The first four differ only by noise. Their medians are all about 1.2 ms at the largest size.
 
