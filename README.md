@@ -180,22 +180,22 @@ memory too. A configuration that doesn't fit can end the process, unless you cal
 inside `tasks.isolated` with a limit on memory.
 
 ## What's proved and what's tested
-Proved of a `Controller`, for every configuration and every order of calls:
+Proved of a plain `Controller`, for every configuration and every order of calls:
 - The offer is the pending, enabled, unmasked interrupt of the highest level, with ties going to the
   lower vector. There's an offer exactly when such an interrupt outranks everything that's active.
-- An interrupt ends, or is handed back, exactly when it's the most recently activated one on that
-  processor, carries that controller's id and isn't stale. So a lower level never completes first. A
-  refusal changes nothing, gives the right reason and returns the interrupt.
+- An interrupt can end, or be handed back, exactly when it's the most recently activated one on that
+  processor and isn't stale. So a lower level never completes first. A refusal changes nothing, gives
+  the right reason and returns the interrupt.
 - A reset leaves nothing raised, active, masked or disabled. An interrupt is stale exactly when its
   processor has been reset since it was acknowledged, provided that was fewer than 2^64 resets ago.
 - Giving up a stale interrupt on its own processor returns `:stale` and changes nothing, even if its
   vector has been acknowledged again. Any other processor refuses it.
-- No vector is active twice, and nesting is never deeper than the number of levels.
+- No vector is active twice on a processor, and nesting is never deeper than the number of levels.
 - Nothing starts out pending, active, masked or disabled. A vector is pending exactly when its line
   is asserted or a raise of it is waiting.
-- A raise waits until its vector is acknowledged or moved, or its processor is reset. It returns true
-  exactly when the vector wasn't pending. Nothing else adds one, except a move, and a hand-back,
-  which restores the raise that its acknowledge used up.
+- A raise waits until its vector is acknowledged or moved, or its processor is reset. `raise` returns
+  true exactly when the vector wasn't pending. Only `raise`, a move or a hand-back adds a raise, and
+  a hand-back only restores the one that its acknowledge used up.
 - A move returns true exactly when the two processors differ and a raise of the vector waits on the
   first. That raise then waits on the second and not on the first, and no other raise, line, mask,
   disabled vector, active interrupt or processor changes. A move that returns false changes nothing.
@@ -206,38 +206,42 @@ Proved of a `Controller`, for every configuration and every order of calls:
   that it doesn't name.
 - A call fails only for a number that's out of range. It then names the first such number, and
   changes nothing.
-- A snapshot lists every pending interrupt, asserted line and disabled vector once, in the order of
-  arbitration, and has the right mask, masked interrupts, active interrupts and offer.
+- A snapshot lists every pending interrupt, asserted line and disabled vector once, most urgent
+  first, and has the right mask, masked interrupts, active interrupts and offer.
 - The word-at-a-time search for the next pending vector finds what a vector-by-vector one does.
 - Raising, asserting, deasserting, disabling, enabling, masking, offering, acknowledging, ending,
   handing back, moving and resetting never allocate, free, panic or loop forever.
 
-Proved of a shared controller, up to the `Processors` port:
-- `share` keeps every processor's state and place. Once a call has reached a processor, it does what
-  the `Controller`'s call would, or is refused if that processor has another number.
-- `mask`, `running`, `is_pending`, `is_asserted` and `is_disabled` answer as a plain controller's
-  processor does.
+Proved of a shared controller:
+- `share` keeps every processor's state and place.
+- A call of the `Processors` port does what the plain call does, once it reaches the processor that
+  it names. Any other processor would refuse it. That includes the reads, such as `mask`.
 - No call of the port allocates, frees, panics or loops forever under a lock. How long a core waits
   for one isn't proved.
-- `multicore.move_pending` never allocates, frees or panics.
+- `multicore.move_pending` never allocates, frees or panics, and each of its two steps is right.
 - A snapshot that's built from what was copied under the lock shows the processor's state.
 
+**The rules about moves aren't proved of a shared move as a whole.** It can lose its raise if it's
+stopped between its steps, as "Several cores" explains.
+
 Only tested:
-- That two controllers have different ids, which rests on std's `tasks.Notify.new`.
+- That two controllers have different ids. The proofs rely on that to tell their interrupts apart.
+- That a program doesn't compile if it drops, reuses or forges an `Acknowledged`, even a stale one, or
+  swaps a plain controller's processors. The rules about ending an interrupt rely on that.
+  test/misuse.sh tries each, and needs `stet` on the PATH.
 - That the port passes each call to the right processor, and that `multicore.snapshot` and
   `multicore.move_pending` put the proved steps together properly. Random runs are compared with a
   plain controller.
 - That cores which race lose no interrupt unless a reset wipes it, that a reset is one step, and
   that a snapshot shows a single moment.
 - That moves which race never duplicate an interrupt, and that one in an `atomic` block is one step.
-- That no method of `SharedProcessor` is left out of the proof about locks. test/lock_claims.stet
-  fails if one lacks the claims, and needs `stet` on the PATH.
-- That a guest's calls, including a reset, a move, `set_asserted`, `set_disabled` and the port's
-  reads, cause no page faults. That's in test/page_faults.stet, which only runs on Linux.
+- That no call of the port is left out of the proof about locks. test/lock_claims.stet checks that,
+  and needs `stet` on the PATH.
+- That a guest's calls never wait for a page to be mapped. test/page_faults.stet only checks that on
+  Linux, with one core and two processors. On several cores, a shared controller's first calls can
+  wait for a few microseconds, which is a bug (see REVIEWS.md).
 - That a vector that's out of range reads as neither asserted nor disabled.
 - That snapshots don't stall a guest on real threads, in test/snapshot_stall.stet.
-- That a program doesn't compile if it drops, reuses or forges an `Acknowledged`, drops a stale one,
-  or swaps a controller's processors. test/misuse.sh tries each, and needs `stet` on the PATH.
 - How a snapshot is printed, and which `ConfigError` a bad configuration gets.
 
 tests/model.tests also compares random runs with a plain model of the specification. How long a call
