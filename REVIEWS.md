@@ -51,3 +51,49 @@ the limit did stop five configurations that didn't fit.
 - A guest against three cores that poll, raise or take snapshots without pause. It never starved.
 - 13 ways to drop an `Acknowledged`, and calling half of a move. None compiles.
 - A million processors, README.md's two examples, and the demo.
+
+## 2027-01-07, at 904b208
+No new bug. The code is the same as in the review above, so its bug and its gaps still stand. This
+one looked at lock waits, memory, stopped calls and callers in other languages, from a separate
+program on Linux with four x86-64 cores.
+
+### Known gaps, for the owner to decide
+README.md names each of these, but not how far it goes. The worst is first.
+1. **A shared call can wait for many of another core's calls, and not just one.** One core calls
+   `Processors.reset(0)` without pause, while another calls `Processors.offered(0)`. With 4,096 levels
+   of 4,096, a reset took about 1 ms, and the offer took about 8 ms on average and 26 ms at worst.
+   With 65,535 levels of 65,537, the slowest reset took 0.6 s and the slowest offer 4.5 s. So the
+   table of pauses understates what a guest's entry can wait. With 257 processors at the first of
+   those sizes, the same resets held up **processor 256** for up to 33 ms, since it shares a lock
+   with 0. At 256 levels of 256, no wait reached 0.4 ms.
+2. **Another core's reset crashes a hypervisor that copies the demo's slots.** Use the demo's `hold`
+   with a shared controller. Core 0 acknowledges 80 and holds it. Core 1 resets processor 0 and
+   raises 80. Core 0 acknowledges again, and panics with "is active twice". README.md says to empty
+   the slots "when you reset", but they belong to core 0, and no call tells it of the reset until it
+   tries to end the interrupt. The demo itself has one core and never resets.
+3. **A snapshot can take far more memory than its controller.** README.md only says that it
+   allocates. A processor of 4,096 levels of 4,096 takes 8 MB. If its guest disables every vector, a
+   snapshot takes the process to 280 MB, and printing it to 1.4 GB. A shared snapshot of an idle
+   processor with 2^32 − 1 vectors takes 2 GB more, and 2 s, to list nothing.
+
+Two smaller things:
+- test/racing_moves.stet uses processors 0, 1, 128 and 129 of 130 to try moves between two that share
+  a lock. Going by who waits for a reset, none of those do. 0 and 256 do, and so do 1 and 257.
+- README.md's memory for each processor leaves out about 400 bytes. So 100,000 processors with 16
+  levels of 16 took 63 MB and not 25 MB, and 94 MB once they were shared.
+
+### Tried, with nothing wrong
+- 8 million rounds on four cores, mixing plain and `atomic` moves with masking, disabling, ending and
+  handing back, on processors 0, 1, 256 and 257. Nothing was lost, duplicated or deadlocked.
+- 320 stops by a CPU limit during shared snapshots, resets, offers and disabling, with and without a
+  second core, and snapshots stopped by a memory limit. No lock stayed held, and no state was torn.
+- Two shared controllers at once. One's resets never held up the other's guests.
+- Page faults on one core after starting a child, sleeping, a snapshot or asking for huge pages, and
+  with a controller that was made on another core or inside `tasks.isolated`. There were none.
+- A live and a stale interrupt that were held across `share`, and numbers at the ends of `Int` or that
+  wrap to a real processor, also as the keys of an `atomic` block.
+- Each shared call's time with up to a million processors. It doesn't grow.
+- Controllers made on many threads of a C and a Python host. Each refused all the others' interrupts.
+- 33 ways to drop or forge an `Acknowledged` or to reach private state, including failures, cleanups,
+  ports, tasks, JSON and `Bytes`. None compiles.
+- `stet release` of the package, which passes.
