@@ -2,13 +2,10 @@
 // say that, so it counts the page faults of every call, on layouts from the smallest to very large.
 
 import exec
-import io
-import system { Disk }
 import vic { Acknowledged, Config, Controller, Ending }
 import vic/multicore { Processors }
+import ./faults
 
-const stat_file = "/proc/thread-self/stat"
-const stat_size = 1024
 const processors = 2
 
 // A page has the bits of several times this many vectors.
@@ -16,18 +13,6 @@ const stride = 4096
 
 // A place for the interrupt that's active at each level.
 type Slots = [Acknowledged?]
-
-// Reads this thread's statistics without allocating or waiting. `io.read_text` can wait, which lets
-// the scheduler tidy the heap, and the page faults of that would be blamed on the guest.
-fn read_stat(file: io.File, edit stat: [u8]) {
-  if Disk.read_at(file.handle, 0, edit stat) is :failed(e) { panic("{stat_file}: {e}") }
-}
-
-// Returns how many times the system had mapped a page for the thread, when `stat` was read.
-fn fault_count(stat: [u8]) -> Int {
-  (_, after_name) = stat.utf8_lossy().cut_last(')')
-  after_name?.words().get(7)?.to_int() else panic("{stat_file} has no count of faults")
-}
 
 fn expect_done(take ending: Ending) {
   match take ending {
@@ -136,21 +121,15 @@ fn faults_in(config: Config, run_guest: fn(Int, edit Slots) fails vic.RangeError
   var held = List<Acknowledged?>()
   for _ in 0..config.levels { held.push(none) }
 
-  file = io.open(stat_file) catch e { panic("{e}") }
-  var before = List.filled(stat_size, u8(0))
-  var after = List.filled(stat_size, u8(0))
-  read_stat(file, edit before)  // The first reading maps the buffer.
-  read_stat(file, edit before)
-  for number in 0..processors {
-    run_guest(number, edit held) catch e { panic("{e}") }
-  }
+  count = faults.count_during(() => {
+    for number in 0..processors { run_guest(number, edit held) }
+  })
 
-  read_stat(file, edit after)
   for slot in take held {
     if take slot is some(interrupt) { panic("{interrupt.vector} is still held") }
   }
 
-  fault_count(after) - fault_count(before)
+  count
 }
 
 fn faults_with(levels: Int, vectors_per_level: Int, is_shared: Bool) -> Int {
@@ -183,20 +162,13 @@ fn check_all() -> Bool {
 }
 
 fn main() -> u8 {
-  if Env.args() is [kind, levels, vectors_per_level] {
-    _ = faults_with(2, 2, kind == "shared")  // This maps the code.
-    faults = faults_with(
-      levels.to_int() else panic("bad levels"),
-      vectors_per_level.to_int() else panic("bad vectors_per_level"),
-      kind == "shared",
-    )
-    Console.print("{faults}")
-  } else if not io.exists(stat_file) {
-    skip_file = Env.get("SKIP_FILE") else return 1
-    io.save("{skip_file}", "this system doesn't count a thread's page faults")
-  } else if not check_all() {
-    return 1
-  }
-
+  [kind, levels, vectors_per_level] = Env.args() else return faults.check_or_skip(check_all)
+  _ = faults_with(2, 2, kind == "shared")  // This maps the code.
+  count = faults_with(
+    levels.to_int() else panic("bad levels"),
+    vectors_per_level.to_int() else panic("bad vectors_per_level"),
+    kind == "shared",
+  )
+  Console.print("{count}")
   0
 }
