@@ -27,7 +27,8 @@
 5. Entering and leaving the guest never allocates, frees or panics, whatever numbers the guest gives.
    Nor does it wait for a page to be mapped. The same goes for a reset, for asserting, deasserting,
    disabling, enabling and moving, and for reading the mask, the running interrupt or a vector's
-   state.
+   state. It holds on any number of cores, once they have called `multicore.prepare_core` as
+   README.md says.
 6. What happens on one virtual processor, even a reset, never changes another, and each keeps its
    number and layout. A move changes no processor but the two that it names.
 7. An interrupt that was acknowledged before its processor's latest reset is stale. It never ends,

@@ -116,11 +116,21 @@ import cores
 fn main() {
   controller = Controller.new(Config { levels: 16, vectors_per_level: 16, processors: 4 })
   with Processors = multicore.share(controller) {
-    cores.each(4, number => { _ = Processors.raise((number + 1) % 4, 0xf0) })
+    cores.each(4, number => {
+      multicore.prepare_core()
+      _ = Processors.raise((number + 1) % 4, 0xf0)
+    })
+
     Console.print("{multicore.snapshot(0)}")
   }
 }
 ```
+
+**Have each core call `multicore.prepare_core()` before it runs a guest,** in the task that will run
+it, and again for each controller that you share. Otherwise the guest's first calls wait for the
+system to map pages. It maps the locks, the code of the calls and the next 64 KB of that task's stack,
+but not your own code or data. It changes no processor. With more than 64 cores, also let all of them
+finish it before any runs a guest.
 
 Each call holds its processor's lock, so it can wait for another core's call on that processor.
 None of them allocates or frees while it holds the lock. A snapshot holds it only to copy three bits
@@ -237,9 +247,10 @@ Only tested:
 - That moves which race never duplicate an interrupt, and that one in an `atomic` block is one step.
 - That no call of the port is left out of the proof about locks. test/lock_claims.stet checks that,
   and needs `stet` on the PATH.
-- That a guest's calls never wait for a page to be mapped. test/page_faults.stet only checks that on
-  Linux, with one core and two processors. On several cores, a shared controller's first calls can
-  wait for a few microseconds, which is a bug (see REVIEWS.md).
+- That a guest's calls never wait for a page to be mapped, which is only checked on Linux.
+  test/page_faults.stet tries many layouts on one core, once the code has run. test/first_calls.stet
+  tries a shared controller on up to 80 cores, after nothing but `prepare_core`.
+- That `prepare_core` changes no processor.
 - That a vector that's out of range reads as neither asserted nor disabled.
 - That snapshots don't stall a guest on real threads, in test/snapshot_stall.stet.
 - How a snapshot is printed, and which `ConfigError` a bad configuration gets.

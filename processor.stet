@@ -41,6 +41,11 @@ pub unique type Acknowledged {
 // from before its processor's latest reset, and is used up without changing anything.
 pub type Ending = done | stale | refused(Refusal, Acknowledged)
 
+// Drops any interrupt that was refused. It's only for a controller that's about to be dropped too.
+internal fn abandon(take ending: Ending) {
+  if take ending is :refused(_, interrupt) { Acknowledged { .. } = take interrupt }
+}
+
 // Another controller's processor is the wrong one, even if it has the same number.
 pub type Refusal = out_of_order | wrong_processor
 

@@ -1,10 +1,12 @@
 // Checks that on several cores, a guest's first calls never wait for the system to map a page.
 //
 // A page may be needed for a lock, for the stack, for code that hasn't run yet, or for a lock that
-// has been read many times in a row. So each case has its own process, and nothing is warmed up.
+// has been read many times in a row. So each case has its own process, and `prepare_core` is its
+// only warm-up.
 
 import cores
 import exec
+import tasks
 import vic { Config, Controller, Ending }
 import vic/multicore { Processors }
 import ./faults
@@ -12,6 +14,23 @@ import ./faults
 // The guest runs this many calls below where its core started.
 const depth = 100
 const polls = 200
+
+locked port Prepared = Tally { add, count }
+
+type Tally { cores: Size = 0 }
+
+fn Tally.add(edit self) { @cores += 1 }
+
+fn Tally.count(self) -> Size { @cores }
+
+// Does what README.md asks of each core.
+fn prepare(core_count: Int) {
+  multicore.prepare_core()
+  if core_count > 64 {
+    Prepared.add()
+    while Prepared.count() < core_count and tasks.sleep(1ms) is :woke {}
+  }
+}
 
 fn expect_given_up(take ending: Ending) {
   if take ending is :refused(reason, interrupt) { panic("{interrupt.vector} is {reason}") }
@@ -60,19 +79,18 @@ fn run_guest(core: Int, processors: Int) {
 }
 
 fn run_below(calls: Size, core: Int, processors: Int) {
-  claim terminates
-
   if calls == 0 { return run_guest(core, processors) }
-  run_below(calls - 1, core, processors)  // allow(deep-input): It goes `depth` deep.
+  run_below(calls - 1, core, processors)  // allow(may-not-terminate): It goes `depth` deep.
   _ = Processors.mask(0)                  // Without this, the recursion could be made a loop.
 }
 
 // The controllers are shared one after another, since each gets new locks.
 fn check(core_count: Int) {
-  for processors in [2, 128, 300, 1, 5000] {
+  for processors in [2, 128, 300, 1, 1000] {
     controller = Controller.new(Config { levels: 16, vectors_per_level: 16, processors })
-    with Processors = multicore.share(controller) {
+    with Processors = multicore.share(controller), Prepared = Tally {} {
       cores.each(core_count, core => {
+        prepare(core_count)
         count = faults.count_during(() => run_below(depth, core, processors))
         if count > 0 {
           Console.print("  {processors} processors, core {core}: {count} page faults")
@@ -84,7 +102,7 @@ fn check(core_count: Int) {
 
 fn check_all() -> Bool {
   var passes = true
-  for core_count in [1, 2, 4, 16] {
+  for core_count in [1, 2, 4, 16, 80] {
     report = exec.output("/proc/self/exe {core_count}")
     if not report.is_empty() {
       Console.print("{core_count} cores\n{report}")

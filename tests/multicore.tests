@@ -92,6 +92,23 @@ test "the mask, the running interrupt and what's pending can be read without a s
   }
 }
 
+test "preparing a core changes no processor" {
+  var controller = new_controller()
+  controller.raise(0, 0)
+  controller.raise(1, 3)
+  controller.set_asserted(0, 1, true)
+  controller.set_disabled(0, 0, true)
+  controller.set_mask(0, 1)
+  interrupt = controller.acknowledge(1) else panic("nothing was offered")
+  before = controller.snapshot()
+  with Processors = multicore.share(controller) {
+    cores.each(2, _ => multicore.prepare_core())
+    expect_done(Processors.hand_back(1, interrupt))
+    expect multicore.snapshot(0) == before[0]
+    expect multicore.snapshot(1).pending == before[1].active
+  }
+}
+
 // One interrupt, as the shared controller and a plain one each acknowledged it.
 type Twins { number: Int, shared: Acknowledged, plain: Acknowledged }
 
