@@ -258,3 +258,27 @@ test "a raise that's moved in an atomic block doesn't survive a reset of both pr
 
   expect holders().is_empty()
 }
+
+test "an interrupt isn't left behind when its move races with taking both processors offline" {
+  expect Processors.raise(0, 80)
+  simulate(only: [], () => cores.each(2, core => if core == 0 {
+    multicore.move_pending(0, 1, 80)
+  } else {
+    for from in [0, 1] { multicore.move_pending(from, 2, 80) }
+  }))
+
+  expect holders() == [2]
+}
+
+test "a raise that's being moved doesn't survive a reset of both processors in one step" {
+  expect Processors.raise(0, 80)
+  simulate(only: [], () => cores.each(2, core => if core == 0 {
+    multicore.move_pending(0, 1, 80)
+  } else {
+    atomic Processors[0, 1] {
+      for number in [0, 1] { Processors.reset(number) }
+    }
+  }))
+
+  expect holders().is_empty()
+}
