@@ -1,16 +1,7 @@
 # Notes
 
 ## Open questions
-- **Should a move take an asserted line along?** The ticket on moves doesn't mention lines, and rule 9
-  keeps an asserted vector pending. So only a waiting raise moves. If the line alone makes the vector
-  pending, the move returns false and changes nothing. If there are both, the raise moves, and the
-  vector stays pending on the first processor too. A line that moved would be stuck on once its
-  device deasserted the old one, and a raise in its place would outlive the device's request.
-- **Does a shared move have to be one step?** It isn't. That takes an `atomic` block, which the
-  compiler says may allocate, and rule 5 rules that out on a guest's exit. So it removes the raise
-  from the first processor and then raises it on the second. Until it returns, another core may find
-  it on neither, and resetting both may leave it pending on the second. A caller who needs one step
-  can put the call in an `atomic` block of their own.
+None.
 
 ## Rules that must always hold
 1. The guest is offered the most urgent pending interrupt that isn't masked or disabled, with ties
@@ -43,8 +34,8 @@
 11. Asking for the offer takes constant time. Passing over disabled vectors makes no call slower
     than an acknowledge's worst case.
 12. A move changes no other vector, and no mask, line, disabled vector or active interrupt. One that
-    fails or returns false changes nothing. The raise is never on both processors, so it's never
-    handled twice.
+    fails or returns false changes nothing. It's one step: every core sees it as either not begun
+    or finished, even if its caller is stopped.
 
 ## Other rules
 - A vector that's raised or asserted while it's active is both pending and active, and is offered

@@ -137,12 +137,14 @@ None of them allocates or frees while it holds the lock. A snapshot holds it onl
 for each vector and 8 bytes for each active interrupt, into memory that it allocated beforehand. An
 `atomic` block of your own holds the lock too, so don't allocate or take a snapshot inside one.
 
-**A shared move is two steps.** It removes the raise under the first processor's lock, and then raises
-it under the second's. So it's never on both, but is on neither for a moment. Another core's move or
-reset can miss it then, so let moves finish before you reset a whole guest. A limit of
-`tasks.isolated` that stops the call there loses it. For one step, write
-`atomic Processors[from, to] { multicore.move_pending(from, to, vector) }`, though across cores the
-compiler won't accept that block under `claim never allocates`.
+**A shared move is one step.** It holds both processors' locks, so every core sees it as either not
+begun or finished, even if a limit of `tasks.isolated` stops its caller. It's an `atomic` block
+itself, so the compiler won't let you call it inside one of yours.
+
+**That a shared move doesn't touch the heap isn't proved.** Once cores or `tasks.isolated` calls share
+the port, `stet prove` refuses `claim never allocates` and `claim never frees` on any function of
+yours that leads to `multicore.move_pending`. Make the move outside the function that has those
+claims, as test/racing_moves.stet does. They can still cover every other call, and a plain move.
 
 A reset is one step, so a raise that races with it is either wiped or left pending. Another core's
 reset can withdraw an offer, or make the interrupt that a guest is handling stale. Deasserting,
@@ -228,11 +230,9 @@ Proved of a shared controller:
   it names. Any other processor would refuse it. That includes the reads, such as `mask`.
 - No call of the port allocates, frees, panics or loops forever under a lock. How long a core waits
   for one isn't proved.
-- `multicore.move_pending` never allocates, frees or panics, and each of its two steps is right.
+- `multicore.move_pending` never panics. The two calls that it makes to remove the raise and to add it
+  are each right.
 - A snapshot that's built from what was copied under the lock shows the processor's state.
-
-**The rules about moves aren't proved of a shared move as a whole.** It can lose its raise if it's
-stopped between its steps, as "Several cores" explains.
 
 Only tested:
 - That two controllers have different ids. The proofs rely on that to tell their interrupts apart.
@@ -244,7 +244,9 @@ Only tested:
   plain controller.
 - That cores which race lose no interrupt unless a reset wipes it, that a reset is one step, and
   that a snapshot shows a single moment.
-- That moves which race never duplicate an interrupt, and that one in an `atomic` block is one step.
+- That a shared move is one step, so that it loses, strands and duplicates nothing when it races or
+  is stopped, and that moves which cross never hang. tests/one_step.tests compares drawn races and
+  stops with a plain controller, and test/racing_moves.stet and test/stopped_moves.stet try real ones.
 - That no call of the port is left out of the proof about locks. test/lock_claims.stet checks that,
   and needs `stet` on the PATH.
 - That a guest's calls never wait for a page to be mapped, which is only checked on Linux.

@@ -82,20 +82,22 @@ pub fn snapshot(number: Int) -> Snapshot fails RangeError uses Processors {
 }
 
 // Does what `Controller.move_pending` does. It isn't an operation of the port, because it changes
-// two processors. It locks one at a time, so the raise is on neither for a moment, and never on
-// both. An `atomic` block would close that gap, but may allocate, which a guest's exit mustn't.
+// two processors. It holds both locks, so it's one step for other cores, and can't be stopped
+// halfway. It can't be called inside another `atomic` block.
 pub fn move_pending(from: Int, to: Int, vector: Int) -> ignorable Bool fails RangeError
     uses Processors {
-  // All that could fail is tested before the raise is removed, or a failure would lose it.
-  from_layout = Processors.layout(from)
-  to_layout = Processors.layout(to)
-  if not (from_layout.has_vector(vector) and to_layout.has_vector(vector)) {
-    fail :no_such_vector(vector)
-  }
+  atomic Processors[from, to] {
+    // All that could fail is tested before the raise is removed, or a failure would lose it.
+    from_layout = Processors.layout(from)
+    to_layout = Processors.layout(to)
+    if not (from_layout.has_vector(vector) and to_layout.has_vector(vector)) {
+      fail :no_such_vector(vector)
+    }
 
-  if from == to or not Processors.remove_raise(from, vector) { return false }
-  _ = Processors.raise(to, vector)
-  true
+    if from == to or not Processors.remove_raise(from, vector) { return false }
+    _ = Processors.raise(to, vector)
+    true
+  }
 }
 
 // A port picks from its list modulo the size. Without this test, a call for a processor that

@@ -7,41 +7,39 @@ import random
 import vic { Config, Controller }
 import vic/multicore { Processors }
 
-// Past 128 processors two may share a lock, and a move between those mustn't wait for itself.
-const guests = [0, 1, 128, 129]
+// Processors that are 256 apart share a lock, and a move between those mustn't wait for itself.
+const guests = [0, 1, 256, 257]
 const vectors = 4
 const rounds = 200_000
 
-// Makes a move and handles any offer, and returns whether anything moved. The claims have to be in
-// a program, because the package alone can't say who provides the port.
-fn run_round(number: Int, edit rng: random.Rng) -> Bool {
+// Handles any offer, and raises its vector again. The claims have to be in a program, because the
+// package alone can't say who provides the port.
+fn handle_offer(number: Int, to: Int) {
   claim never allocates
   claim never frees
 
-  from = guests[rng.below(guests.size)]
-  to = guests[rng.below(guests.size)]
-  is_moved = multicore.move_pending(from, to, rng.below(vectors))
   if Processors.acknowledge(number) is some(interrupt) {
     vector = interrupt.vector
     :done = Processors.end_of_interrupt(number, interrupt) else panic("it didn't end")
     if not Processors.raise(to, vector) { panic("an interrupt was duplicated") }
   }
-
-  is_moved
 }
 
 // Returns how many interrupts it moved.
 fn run_guest(number: Int) -> Int {
   var rng = random.new(number), moved = 0
   for _ in 0..rounds {
-    if run_round(number, edit rng) { moved += 1 }
+    from = guests[rng.below(guests.size)]
+    to = guests[rng.below(guests.size)]
+    if multicore.move_pending(from, to, rng.below(vectors)) { moved += 1 }
+    handle_offer(number, to)
   }
 
   moved
 }
 
 fn main() -> u8 {
-  var controller = Controller.new(Config { levels: vectors, vectors_per_level: 1, processors: 130 })
+  var controller = Controller.new(Config { levels: vectors, vectors_per_level: 1, processors: 258 })
   for vector in 0..vectors { controller.raise(0, vector) }
   with Processors = multicore.share(controller) {
     moved = cores.map(guests, number => run_guest(number)).sum()

@@ -115,13 +115,13 @@ fn failure(edit subject: Subject, vector: Int, from: Int, to: Int) -> Text {
 
 test "a move names the first number that's out of range, and changes nothing" {
   var subject = new_subject()
-  if each(false, true) {
-    for number in 0..3 { subject.raise(80, number) }
-  }
+  for number in 0..each(0, 1, 3) { subject.raise(80, number) }
 
   before = all_snapshots(subject)
   expect failure(edit subject, 80, from: 3, to: 1) == "there is no processor 3"
   expect failure(edit subject, 80, from: 0, to: -1) == "there is no processor -1"
+  expect failure(edit subject, 80, from: 0, to: 3) == "there is no processor 3"
+  expect failure(edit subject, 80, from: -1, to: 3) == "there is no processor -1"
   expect failure(edit subject, 256, from: 0, to: 1) == "there is no vector 256"
   expect failure(edit subject, 256, from: 0, to: 0) == "there is no vector 256"
   expect failure(edit subject, 256, from: 4, to: 5) == "there is no processor 4"
@@ -187,34 +187,15 @@ fn holders() -> List<Int> {
   }
 }
 
-fn move(from: Int, to: Int, is_atomic: Bool) {
-  if is_atomic {
-    atomic Processors[from, to] { multicore.move_pending(from, to, 80) }
-  } else {
-    multicore.move_pending(from, to, 80)
-  }
-}
-
-// Three cores move one raise about, and a fourth looks for it. Returns the holders that it saw.
-fn race_moves(is_atomic: Bool) -> List<Int> {
+test "when moves race, the raise is always on exactly one processor" {
   expect Processors.raise(0, 80)
   moves = [(0, 1), (1, 0), (0, 2)]
-  seen = simulate(only: [], () => cores.map([0, 1, 2, 3], core => {
-    (from, to) = moves.get(core) else return holders()
-    move(from, to, is_atomic)
-    List<Int>()
+  simulate(only: [], () => cores.each(4, core => if moves.get(core) is some((from, to)) {
+    multicore.move_pending(from, to, 80)
+  } else {
+    expect holders().size == 1
   }))
 
-  seen[3]
-}
-
-test "when moves race, the raise is never on two processors, and ends up on one" {
-  expect race_moves(is_atomic: false).size <= 1
-  expect holders().size == 1
-}
-
-test "when moves in atomic blocks race, the raise is always on exactly one processor" {
-  expect race_moves(is_atomic: true).size == 1
   expect holders().size == 1
 }
 
@@ -248,10 +229,10 @@ test "a raise whose move races with a reset of the first processor is either wip
   expect not Processors.is_pending(0, 80) and Processors.is_pending(1, 80) == answers[0]
 }
 
-test "a raise that's moved in an atomic block doesn't survive a reset of both processors" {
+test "a raise that's being moved doesn't survive a reset of one processor and then the other" {
   expect Processors.raise(0, 80)
   simulate(only: [], () => cores.each(2, core => if core == 0 {
-    move(0, 1, is_atomic: true)
+    multicore.move_pending(0, 1, 80)
   } else {
     for number in [0, 1] { Processors.reset(number) }
   }))

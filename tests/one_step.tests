@@ -3,7 +3,6 @@
 // that's stopped is either not begun or finished.
 
 import cores
-import sim
 import tasks
 import vic { Controller, Snapshot }
 import vic/multicore { Processors }
@@ -105,7 +104,6 @@ test "calls that race do what they would in some order" (to: Number, second: Cal
 }
 
 test "a call that's stopped is either not begun or finished" (to: Number, later: Calls) {
-  sim.allow_panics(1)
   plan = [Call.move(0, to)] + later
   with Processors = multicore.share(start()) {
     simulate(only: [:task_panic], () => {
