@@ -128,9 +128,9 @@ fn main() {
 
 **Have each core call `multicore.prepare_core()` before it runs a guest,** in the task that will run
 it, and again for each controller that you share. Otherwise the guest's first calls wait for the
-system to map pages. It maps the locks, the code of the calls and the next 64 KB of that task's stack,
-but not your own code or data. It changes no processor. With more than 64 cores, also let all of them
-finish it before any runs a guest.
+system to map pages, and the core's first move allocates. It maps the locks, the code of the calls and
+the next 64 KB of that task's stack, but not your own code or data. It changes no processor. With more
+than 64 cores, also let all of them finish it before any runs a guest.
 
 Each call holds its processor's lock, so it can wait for another core's call on that processor.
 None of them allocates or frees while it holds the lock. A snapshot holds it only to copy three bits
@@ -141,10 +141,11 @@ for each vector and 8 bytes for each active interrupt, into memory that it alloc
 begun or finished, even if a limit of `tasks.isolated` stops its caller. It's an `atomic` block
 itself, so the compiler won't let you call it inside one of yours.
 
-**That a shared move doesn't touch the heap isn't proved.** Once cores or `tasks.isolated` calls share
-the port, `stet prove` refuses `claim never allocates` and `claim never frees` on any function of
-yours that leads to `multicore.move_pending`. Make the move outside the function that has those
-claims, as test/racing_moves.stet does. They can still cover every other call, and a plain move.
+**That a shared move doesn't touch the heap is measured, and not proved.** Once cores or
+`tasks.isolated` calls share the port, `stet prove` refuses `claim never allocates` and
+`claim never frees` on any function of yours that leads to `multicore.move_pending`. Make the move
+outside the function that has those claims, as test/racing_moves.stet does. They can still cover every
+other call of a guest, and a plain move.
 
 A reset is one step, so a raise that races with it is either wiped or left pending. Another core's
 reset can withdraw an offer, or make the interrupt that a guest is handling stale. Deasserting,
@@ -247,6 +248,9 @@ Only tested:
 - That a shared move is one step, so that it loses, strands and duplicates nothing when it races or
   is stopped, and that moves which cross never hang. tests/one_step.tests compares drawn races and
   stops with a plain controller, and test/racing_moves.stet and test/stopped_moves.stet try real ones.
+- That a shared move never allocates or frees, once its core has called `prepare_core`.
+  test/move_heap.sh watches the allocator while four cores make moves. It needs `stet` on the PATH,
+  and is skipped without gdb.
 - That no call of the port is left out of the proof about locks. test/lock_claims.stet checks that,
   and needs `stet` on the PATH.
 - That a guest's calls never wait for a page to be mapped, which is only checked on Linux.

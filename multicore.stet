@@ -51,13 +51,17 @@ pub fn share(take controller: Controller) -> List<SharedProcessor> {
   all
 }
 
-// Each core calls this once before it runs a guest, so that the guest's calls don't wait for pages
-// to be mapped. `share` can't do it, since the locks and the cores' stacks are made later. It
-// changes no processor, and it allocates. With more than 64 cores, all of them have to
+// Each core calls this once before it runs a guest, so that the guest's calls don't allocate or
+// wait for pages to be mapped. `share` can't do it, since the locks and the cores' stacks are made
+// later. It changes no processor, and it allocates. With more than 64 cores, all of them have to
 // finish it before any runs a guest, since a call may read a page that another core has yet to map.
 pub fn prepare_core() uses Processors, tasks {
   rehearsal.map_stack()
   rehearsal.map_code()
+
+  // A core's first `atomic` block allocates a list of locks, which later ones reuse. This move has
+  // no such vector, so it only takes its locks.
+  move_pending(0, 1, -1) catch _ {}
 
   // This maps each processor's lock. The first number that fails is past the last processor.
   for number in 0..max_count {

@@ -29,10 +29,11 @@ class HeapUse(gdb.Breakpoint):
             uses.append(" < ".join(calls[:6]))
         return len(uses) >= 10
 
+# `free_tab` only looks for an entry that isn't in use.
 gdb.execute("starti")
 functions = gdb.execute("info functions -q", to_string=True)
 for address, name in re.findall(r"^(0x\w+) +(\S+)$", functions, re.M):
-    if re.match(r"(rt|runtime|own)\..*(alloc|free|reserve|with_zeros|Heap\.)", name):
+    if re.match(r"(rt|runtime|own)\..*(alloc|free(?!_tab)|reserve|with_zeros|Heap\.)", name):
         HeapUse("*" + address, internal=True)
 
 gdb.execute("continue")

@@ -36,12 +36,13 @@ fn main() {
   var controller = Controller.new(Config { levels: 16, vectors_per_level: 16, processors: 258 })
   controller.raise(0, 80)
 
-  // An isolated call has a heap of its own, so two of the cores use one.
+  // An isolated call has a heap and limits of its own, so two of the cores use one.
+  limits = tasks.Limits { cpu: :total(1m), memory: 64 << 20 }
   with Processors = multicore.share(controller) {
     cores.each(4, core => if core < 2 {
       run_core(takes_snapshot)
     } else {
-      tasks.isolated(() => run_core(takes_snapshot))
+      tasks.isolated(limits: limits, () => run_core(takes_snapshot))
     })
   }
 }
