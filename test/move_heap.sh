@@ -1,6 +1,6 @@
 #!/bin/sh
 # Checks that a shared move never touches the heap on several cores, which can't be proved. It runs
-# test/move_heap/main.stet under gdb, with a breakpoint on each function of the allocator. That also
+# test/every_move.stet under gdb, with a breakpoint on each function of the allocator. That also
 # sees what the runtime allocates for itself, and a block that's freed again at once.
 
 set -eu
@@ -12,7 +12,7 @@ fi
 mkdir -p tmp
 folder=$(mktemp -d tmp/move_heap_XXXXXX)
 trap 'rm -r "$folder"' EXIT
-stet build test/move_heap/main.stet -o "$folder/main"
+stet build test/every_move.stet -o "$folder/main"
 
 cat >"$folder/watch.py" <<'END'
 import re

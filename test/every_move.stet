@@ -1,4 +1,4 @@
-// Makes every kind of shared move on four cores, for test/move_heap.sh to watch.
+// Makes every kind of shared move on four cores. test/move_heap.sh also runs it, to watch the heap.
 
 import cores
 import tasks
