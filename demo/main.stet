@@ -87,6 +87,17 @@ fn play(edit controller: Controller, edit held: [Acknowledged?], exits: [Exit]) 
   }
 }
 
+// Whatever is held has to be ended, the most recent first.
+fn shut_down(edit controller: Controller, take held: List<Acknowledged?>) {
+  while controller.processor(cpu)?.running() is some(running) {
+    play(edit controller, edit held, [:guest_ended(running.vector)])
+  }
+
+  for slot in take held {
+    if take slot is some(interrupt) { panic("{interrupt.vector} is held but not active") }
+  }
+}
+
 fn main() {
   var controller = Controller.new(Config { levels: 16, vectors_per_level: 16, processors: 1 })
   var held = List<Acknowledged?>()
@@ -132,13 +143,6 @@ fn main() {
     :guest_ended(serial),
   ])
 
-  // The guest is shut down inside a handler. Whatever is held has to be ended, the most recent
-  // first.
-  while controller.processor(cpu)?.running() is some(running) {
-    play(edit controller, edit held, [:guest_ended(running.vector)])
-  }
-
-  for slot in take held {
-    if take slot is some(interrupt) { panic("{interrupt.vector} is held but not active") }
-  }
+  // The guest is shut down inside a handler.
+  shut_down(edit controller, held)
 }
