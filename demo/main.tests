@@ -60,3 +60,62 @@ test "numbers that the guest makes up are refused" {
     if take slot is some(interrupt) { panic("{interrupt.vector} is held") }
   }
 }
+
+type Toy { controller: Controller, held: List<Acknowledged?> }
+
+fn Toy.new(levels: Int = 16, vectors_per_level: Int = 16) -> Toy {
+  controller = Controller.new(Config { levels, vectors_per_level, processors: 1 })
+  var held = List<Acknowledged?>()
+  for _ in 0..controller.layout.vector_count() { held.push(none) }
+  Toy { controller, held }
+}
+
+fn Toy.exit(edit self, exit: Exit) -> Outcome {
+  handle_exit(edit @controller, edit @held, exit) catch e { panic("{e}") }
+}
+
+fn Toy.deliver(edit self, vector: u32) {
+  expect @exit(:device_raised(vector)) == :ok
+  expect @exit(:guest_acknowledged) == :delivered(vector)
+}
+
+// The code that handles exits isn't told, as if another core had done it.
+fn Toy.reset(edit self) {
+  @controller.reset(cpu) catch e { panic("{e}") }
+}
+
+fn Toy.active(self) -> List<u32> {
+  @controller.snapshot()[cpu].active.map(entry => entry.vector)
+}
+
+fn Toy.finish(take self) {
+  var controller = take @controller
+  with Console = FakeStdout.new() { shut_down(edit controller, take @held) }
+  expect controller.snapshot()[cpu].active.is_empty()
+}
+
+test "a vector that was active before a reset is delivered again, and ends once" {
+  var toy = Toy.new()
+  toy.deliver(80)
+  toy.reset()
+  toy.deliver(80)
+  expect toy.exit(:guest_ended(80)) == :ok
+  expect toy.active().is_empty()
+  expect toy.exit(:guest_ended(80)) == :not_active
+  toy.finish()
+}
+
+test "an interrupt from before a reset isn't active" {
+  var toy = Toy.new()
+  for vector in [u32(80), 224] { toy.deliver(vector) }
+  toy.reset()
+  expect toy.exit(:guest_ended(80)) == :not_active
+  toy.finish()
+}
+
+test "a guest can shut down after a reset, without ending what it had acknowledged" {
+  var toy = Toy.new()
+  toy.deliver(80)
+  toy.reset()
+  toy.finish()
+}
