@@ -119,3 +119,50 @@ test "a guest can shut down after a reset, without ending what it had acknowledg
   toy.reset()
   toy.finish()
 }
+
+// There are few vectors, so that each comes up again after a reset.
+type Vector = u32 where it < 4
+type Step = deliver(Vector) | assert(Vector) | acknowledge | end(Vector) | undo(Vector) | reset
+
+// These two judge an exit by the controller's state alone, and never look at the slots.
+fn Toy.check_acknowledge(edit self) {
+  before = @controller.snapshot()[cpu]
+  outcome = @exit(:guest_acknowledged)
+  if before.offered is some(offer) {
+    expect outcome == :delivered(offer.vector)
+    expect @controller.snapshot()[cpu].active == before.active + [offer]
+  } else {
+    expect outcome == :spurious and @controller.snapshot()[cpu] == before
+  }
+}
+
+fn Toy.check_ending(edit self, vector: u32, exit: Exit) {
+  before = @controller.snapshot()
+  active = @active()
+  outcome = @exit(exit)
+  if active.last() == vector {
+    expect outcome == :ok and @active() + [vector] == active
+  } else {
+    expect outcome == if active.has(vector) { Outcome.out_of_order } else { :not_active }
+    expect @controller.snapshot() == before
+  }
+}
+
+test "wherever resets come, the guest gets the controller's answers" (steps: List<Step>) {
+  var toy = Toy.new(levels: 4, vectors_per_level: 1)
+  for step in steps {
+    match step {
+      :deliver(vector) => {
+        expect toy.exit(:device_raised(vector)) == :ok
+        toy.check_acknowledge()
+      }
+      :assert(vector) => expect toy.exit(:line_asserted(vector)) == :ok
+      :acknowledge => toy.check_acknowledge()
+      :end(vector) => toy.check_ending(vector, :guest_ended(vector))
+      :undo(vector) => toy.check_ending(vector, :delivery_failed(vector))
+      :reset => toy.reset()
+    }
+  }
+
+  toy.finish()
+}
