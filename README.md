@@ -65,13 +65,19 @@ refuse it.
 
 A program that drops, reuses or forges an `Acknowledged` doesn't compile. Any processor but its own
 refuses it as `:wrong_processor`, even one with the same number in another controller. A panic does
-lose one, so if your program survives that, as with `tasks.isolated`, the interrupt stays active
-until you reset its processor.
+lose one, and so does a limit that stops the task that holds it. So if your program survives that, as
+with `tasks.isolated`, the interrupt stays active until you reset its processor.
 
 An `Acknowledged` from before its processor's latest reset is stale. You still have to pass it to
 `end_of_interrupt` or `hand_back` on that processor, which uses it up, changes nothing and returns
-`:stale`. Do that in any order, at any time. If you keep a slot for each vector, as the demo does,
-empty the slots when you reset, since their vectors can be acknowledged again.
+`:stale`. Do that in any order, at any time.
+
+**Nothing tells you when another core resets your processor,** and you don't need to know. If you keep
+a slot for each vector, expect any slot to be stale, as the demo does:
+- If a vector is acknowledged while its slot is full, the old interrupt is stale. Give it up with
+  `end_of_interrupt`, and keep the new one.
+- If ending or handing back an interrupt returns `:stale`, the guest named one that isn't active.
+- To shut down, end what's running until nothing is, and then give up whatever is left in the slots.
 
 ## Lines and disabled vectors
 Every vector has a line on each processor, which starts deasserted. A vector is pending while its

@@ -28,7 +28,8 @@ type Exit =
 type Outcome = ok | delivered(u32) | spurious | not_active | out_of_order
 
 // `held` keeps each acknowledged interrupt from one exit to the next. It has a slot for each
-// vector, which is enough because no vector is active twice.
+// vector, which is enough because no vector is active twice. Another core may reset the processor
+// without telling this code, so the interrupt in any slot may be stale.
 fn handle_exit(edit controller: Controller, edit held: [Acknowledged?], exit: Exit) -> Outcome {
   claim never allocates
   claim never frees
@@ -43,7 +44,7 @@ fn handle_exit(edit controller: Controller, edit held: [Acknowledged?], exit: Ex
     :guest_acknowledged => {
       interrupt = controller.acknowledge(cpu) else return :spurious
       vector = interrupt.vector
-      hold(edit held, interrupt)
+      hold(edit controller, edit held, interrupt)
       return :delivered(vector)
     }
     :guest_ended(vector) | :delivery_failed(vector) => {
@@ -56,9 +57,13 @@ fn handle_exit(edit controller: Controller, edit held: [Acknowledged?], exit: Ex
         controller.hand_back(cpu, interrupt)
       }
 
-      if take ending is :refused(_, still_active) {
-        hold(edit held, still_active)
-        return :out_of_order
+      match take ending {
+        :done => {}
+        :stale => return :not_active
+        :refused(_, still_active) => {
+          hold(edit controller, edit held, still_active)
+          return :out_of_order
+        }
       }
     }
   }
@@ -66,11 +71,16 @@ fn handle_exit(edit controller: Controller, edit held: [Acknowledged?], exit: Ex
   :ok
 }
 
-fn hold(edit held: [Acknowledged?], take interrupt: Acknowledged) {
+// No vector is active twice, so an interrupt that's already in the slot is from before a reset.
+fn hold(edit controller: Controller, edit held: [Acknowledged?], take interrupt: Acknowledged) {
   vector = interrupt.vector
-  if replace(edit held[vector], interrupt) is some(other) {
-    panic("{other.vector} is active twice")
+  if replace(edit held[vector], interrupt) is some(earlier) {
+    give_up_stale(edit controller, earlier)
   }
+}
+
+fn give_up_stale(edit controller: Controller, take interrupt: Acknowledged) {
+  :stale = controller.end_of_interrupt(cpu, interrupt) else panic("it should have been stale")
 }
 
 fn play(edit controller: Controller, edit held: [Acknowledged?], exits: [Exit]) {
@@ -87,14 +97,14 @@ fn play(edit controller: Controller, edit held: [Acknowledged?], exits: [Exit]) 
   }
 }
 
-// Whatever is held has to be ended, the most recent first.
+// Whatever is active has to be ended, the most recent first. Any others that are held are stale.
 fn shut_down(edit controller: Controller, take held: List<Acknowledged?>) {
   while controller.processor(cpu)?.running() is some(running) {
     play(edit controller, edit held, [:guest_ended(running.vector)])
   }
 
   for slot in take held {
-    if take slot is some(interrupt) { panic("{interrupt.vector} is held but not active") }
+    if take slot is some(interrupt) { give_up_stale(edit controller, interrupt) }
   }
 }
 
