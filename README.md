@@ -138,7 +138,7 @@ system to map pages, and the core's first move allocates. It maps the locks, the
 the next 64 KB of that task's stack, but not your own code or data. It changes no processor. With more
 than 64 cores, also let all of them finish it before any runs a guest.
 
-Each call holds its processor's lock, so it can wait for another core's call on that processor.
+Each call holds its processor's lock, so it can wait for other cores' calls (see "Speed and size").
 None of them allocates or frees while it holds the lock. A snapshot holds it only to copy three bits
 for each vector and 8 bytes for each active interrupt, into memory that it allocated beforehand. An
 `atomic` block of your own holds the lock too, so don't allocate or take a snapshot inside one.
@@ -157,8 +157,8 @@ A reset is one step, so a raise that races with it is either wiped or left pendi
 reset can withdraw an offer, or make the interrupt that a guest is handling stale. Deasserting,
 disabling and moving can withdraw an offer too.
 
-Past 128 processors, two may share a lock. Waking a processor that's in its guest is your job: after
-you raise, assert, enable or move a vector, see whether `offered` has something.
+Waking a processor that's in its guest is your job: after you raise, assert, enable or move a vector,
+see whether `offered` has something.
 
 ## Speed and size
 These times are from bench/main.stet, on one x86-64 core with no locks.
@@ -191,6 +191,19 @@ The first four differ only by noise. Their medians are all about 1.2 ms at the l
 
 A snapshot's worst case has every level active, and each adds about 1.5 ns. So 2^32 − 1 levels of one
 vector could hold the lock for some 7 s. That wasn't measured, since it takes over 64 GB.
+
+**A shared call can wait for several of another core's calls,** and not just one, since cores don't
+take turns at a lock. With 4,096 levels of 4,096 and a core that reset a processor without pause, no
+reset took over 1.4 ms, but `offered` waited for 6.5 ms, and in some runs over 30 ms.
+
+To keep one processor from holding up another:
+- **Share at most 128 processors in one controller.** Each then has a lock of its own. Past that, two
+  may share one, and each waits for the other's calls as if they were its own. Today those are the
+  ones whose numbers differ by a multiple of 256, such as 0 and 256.
+- **Don't move an interrupt to or from a processor that's being reset or snapshotted over and over.**
+  A move can hold one processor's lock while it waits for the other's, so it passes the wait on.
+- **If you need more processors, keep the calls short** by configuring no more vectors than you use.
+  With 256 levels of 256, those waits were about 0.5 ms at worst.
 
 There can be up to 2^32 − 1 vectors, and as many processors. Each processor takes about four bits for
 each vector, which is 2.2 GB at most, and 8 bytes for each level. `Controller.new` writes to all of

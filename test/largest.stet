@@ -75,6 +75,7 @@ fn move_most_vectors() {
   }
 
   with Processors = multicore.share(controller) {
+    multicore.prepare_core()
     if Processors.offered(0) is not none { panic("a vector was left behind") }
     for vector in in_order {
       if Processors.offered(1)?.vector != vector { panic("{vector} didn't arrive") }
@@ -142,6 +143,7 @@ fn many_processors() {
 
   // One interrupt visits every processor.
   with Processors = multicore.share(controller) {
+    multicore.prepare_core()
     for to in 1..processors {
       if not multicore.move_pending(to - 1, to, 0) { panic("it didn't reach processor {to}") }
     }
