@@ -1,7 +1,13 @@
 # Notes
 
 ## Open questions
-None.
+- **May a program that shares a controller be asked to trust the package?** Today it has to. A move
+  that's one step needs both processors' locks, which takes an `atomic` block, and Stet only allows
+  one in a package that's marked `trusted`. So a program that imports `multicore` needs that word in
+  its package.stet, even if it never moves anything. A plain controller doesn't. There are two other
+  ways, and the ticket on shared moves rules out both. Each caller could write the block around its
+  moves. Or all processors could share one lock, which made calls that change one 3 to 5 times
+  slower on four cores.
 
 ## Rules that must always hold
 1. The guest is offered the most urgent pending interrupt that isn't masked or disabled, with ties
@@ -15,11 +21,11 @@ None.
    back. A hand-back restores a raise only if its acknowledge used one up. A reset is the one
    exception: it wipes the raises and active interrupts of its processor. It's one step, so a raise
    that races with it is either wiped or left pending.
-5. Entering and leaving the guest never allocates, frees or panics, whatever numbers the guest gives.
-   Nor does it wait for a page to be mapped. The same goes for a reset, for asserting, deasserting,
-   disabling, enabling and moving, and for reading the mask, the running interrupt or a vector's
-   state. It holds on any number of cores, once they have called `multicore.prepare_core` as
-   README.md says.
+5. Entering and leaving the guest never allocates, frees or panics, whatever numbers the guest
+   gives. Nor does it wait for a page to be mapped. The same goes for a reset, for asserting,
+   deasserting, disabling, enabling and moving, and for reading the mask, the running interrupt or a
+   vector's state. It holds on any number of cores, once they have called `multicore.prepare_core`
+   as README.md says.
 6. What happens on one virtual processor, even a reset, never changes another, and each keeps its
    number and layout. A move changes no processor but the two that it names.
 7. An interrupt that was acknowledged before its processor's latest reset is stale. It never ends,

@@ -8,6 +8,11 @@ Add it to a program with `stet add PATH/TO/THIS/FOLDER acme/vic`, under any scop
 Then write `may use tasks` below its entry in package.stet. It starts no task, and only needs that
 grant so that `Controller.new` can get an id that no other controller has.
 
+**To share a controller among cores, write `trusted` at the end of that entry,** in place of the
+grant. A shared move is an `atomic` block, which Stet only allows in a trusted package, so a program
+that imports `multicore` doesn't compile otherwise. That gives the package all of your program's
+rights, though it uses no more of them, and lets your proofs assume its claims.
+
 ```stet
 import acme/vic { Config, Controller }
 
@@ -65,15 +70,15 @@ refuse it.
 
 A program that drops, reuses or forges an `Acknowledged` doesn't compile. Any processor but its own
 refuses it as `:wrong_processor`, even one with the same number in another controller. A panic does
-lose one, and so does a limit that stops the task that holds it. So if your program survives that, as
-with `tasks.isolated`, the interrupt stays active until you reset its processor.
+lose one, and so does a limit that stops the task that holds it. So if your program survives that,
+as with `tasks.isolated`, the interrupt stays active until you reset its processor.
 
 An `Acknowledged` from before its processor's latest reset is stale. You still have to pass it to
 `end_of_interrupt` or `hand_back` on that processor, which uses it up, changes nothing and returns
 `:stale`. Do that in any order, at any time.
 
-**Nothing tells you when another core resets your processor,** and you don't need to know. If you keep
-a slot for each vector, expect any slot to be stale, as the demo does:
+**Nothing tells you when another core resets your processor,** and you don't need to know. If you
+keep a slot for each vector, expect any slot to be stale, as the demo does:
 - If a vector is acknowledged while its slot is full, the old interrupt is stale. Give it up with
   `end_of_interrupt`, and keep the new one.
 - If ending or handing back an interrupt returns `:stale`, the guest named one that isn't active.
@@ -107,12 +112,13 @@ by itself gives the call nothing to move. To point such a device at another proc
 old line and assert its new one.
 
 ## Several cores
-To let devices and other processors raise interrupts from any thread, share the controller. The
-`Processors` port has the calls above, apart from `move_pending`, `processor` and `snapshot`. To read
-a processor without allocating, it has `mask(n)`, `running(n)`, `is_pending(n, vector)`,
-`is_asserted(n, vector)` and `is_disabled(n, vector)`. They fail for a bad `n`, and a vector that's
-out of range isn't pending, asserted or disabled. To move an interrupt, call
-`multicore.move_pending(from, to, vector)`, and to take a snapshot, call `multicore.snapshot(n)`.
+To let devices and other processors raise interrupts from any thread, mark the package as `trusted`
+(see above) and share the controller. The `Processors` port has the calls above, apart from
+`move_pending`, `processor` and `snapshot`. To read a processor without allocating, it has
+`mask(n)`, `running(n)`, `is_pending(n, vector)`, `is_asserted(n, vector)` and
+`is_disabled(n, vector)`. They fail for a bad `n`, and a vector that's out of range isn't pending,
+asserted or disabled. To move an interrupt, call `multicore.move_pending(from, to, vector)`, and to
+take a snapshot, call `multicore.snapshot(n)`.
 
 ```stet
 import acme/vic { Config, Controller }
@@ -134,9 +140,9 @@ fn main() {
 
 **Have each core call `multicore.prepare_core()` before it runs a guest,** in the task that will run
 it, and again for each controller that you share. Otherwise the guest's first calls wait for the
-system to map pages, and the core's first move allocates. It maps the locks, the code of the calls and
-the next 64 KB of that task's stack, but not your own code or data. It changes no processor. With more
-than 64 cores, also let all of them finish it before any runs a guest.
+system to map pages, and the core's first move allocates. It maps the locks, the code of the calls
+and the next 64 KB of that task's stack, but not your own code or data. It changes no processor.
+With more than 64 cores, also let all of them finish it before any runs a guest.
 
 Each call holds its processor's lock, so it can wait for other cores' calls (see "Speed and size").
 None of them allocates or frees while it holds the lock. A snapshot holds it only to copy three bits
@@ -150,15 +156,15 @@ itself, so the compiler won't let you call it inside one of yours.
 **That a shared move doesn't touch the heap is measured, and not proved.** Once cores or
 `tasks.isolated` calls share the port, `stet prove` refuses `claim never allocates` and
 `claim never frees` on any function of yours that leads to `multicore.move_pending`. Make the move
-outside the function that has those claims, as test/racing_moves.stet does. They can still cover every
-other call of a guest, and a plain move.
+outside the function that has those claims, as test/racing_moves.stet does. They can still cover
+every other call of a guest, and a plain move.
 
 A reset is one step, so a raise that races with it is either wiped or left pending. Another core's
 reset can withdraw an offer, or make the interrupt that a guest is handling stale. Deasserting,
 disabling and moving can withdraw an offer too.
 
-Waking a processor that's in its guest is your job: after you raise, assert, enable or move a vector,
-see whether `offered` has something.
+Waking a processor that's in its guest is your job: after you raise, assert, enable or move a
+vector, see whether `offered` has something.
 
 ## Speed and size
 These times are from bench/main.stet, on one x86-64 core with no locks.
@@ -197,11 +203,12 @@ take turns at a lock. With 4,096 levels of 4,096 and a core that reset a process
 reset took over 1.4 ms, but `offered` waited for 6.5 ms, and in some runs over 30 ms.
 
 To keep one processor from holding up another:
-- **Share at most 128 processors in one controller.** Each then has a lock of its own. Past that, two
-  may share one, and each waits for the other's calls as if they were its own. Today those are the
-  ones whose numbers differ by a multiple of 256, such as 0 and 256.
-- **Don't move an interrupt to or from a processor that's being reset or snapshotted over and over.**
-  A move can hold one processor's lock while it waits for the other's, so it passes the wait on.
+- **Share at most 128 processors in one controller.** Each then has a lock of its own. Past that,
+  two may share one, and each waits for the other's calls as if they were its own. Today those are
+  the ones whose numbers differ by a multiple of 256, such as 0 and 256.
+- **Don't move an interrupt to or from a processor that's being reset or snapshotted over and
+  over.** A move can hold one processor's lock while it waits for the other's, so it passes the wait
+  on.
 - **If you need more processors, keep the calls short** by configuring no more vectors than you use.
   With 256 levels of 256, those waits were about 0.5 ms at worst.
 
@@ -250,8 +257,8 @@ Proved of a shared controller:
   it names. Any other processor would refuse it. That includes the reads, such as `mask`.
 - No call of the port allocates, frees, panics or loops forever under a lock. How long a core waits
   for one isn't proved.
-- `multicore.move_pending` never panics. The two calls that it makes to remove the raise and to add it
-  are each right.
+- `multicore.move_pending` never panics. The two calls that it makes to remove the raise and to add
+  it are each right.
 - A snapshot that's built from what was copied under the lock shows the processor's state.
 
 Only tested:
@@ -266,7 +273,8 @@ Only tested:
   that a snapshot shows a single moment.
 - That a shared move is one step, so that it loses, strands and duplicates nothing when it races or
   is stopped, and that moves which cross never hang. tests/one_step.tests compares drawn races and
-  stops with a plain controller, and test/racing_moves.stet and test/stopped_moves.stet try real ones.
+  stops with a plain controller, and test/racing_moves.stet and test/stopped_moves.stet try real
+  ones.
 - That a shared move never allocates or frees, once its core has called `prepare_core`.
   test/move_heap.sh watches the allocator while four cores make moves. It needs `stet` on the PATH,
   and is skipped without gdb.
@@ -278,6 +286,8 @@ Only tested:
 - That `prepare_core` changes no processor.
 - That a vector that's out of range reads as neither asserted nor disabled.
 - That snapshots don't stall a guest on real threads, in test/snapshot_stall.stet.
+- That a program can add the package and run the two examples above, and what it can prove of a
+  shared move. test/as_a_package.sh tries that, and needs `stet` on the PATH.
 - How a snapshot is printed, and which `ConfigError` a bad configuration gets.
 
 tests/model.tests also compares random runs with a plain model of the specification. How long a call

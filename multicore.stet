@@ -87,7 +87,8 @@ pub fn snapshot(number: Int) -> Snapshot fails RangeError uses Processors {
 
 // Does what `Controller.move_pending` does. It isn't an operation of the port, because it changes
 // two processors. It holds both locks, so it's one step for other cores, and can't be stopped
-// halfway. It can't be called inside another `atomic` block.
+// halfway. It can't be called inside another `atomic` block. That block is why a program has to
+// mark the package as `trusted` to import this module.
 pub fn move_pending(from: Int, to: Int, vector: Int) -> ignorable Bool fails RangeError
     uses Processors {
   atomic Processors[from, to] {

@@ -1,0 +1,67 @@
+#!/bin/sh
+# Adds the package to a new program as README.md says to, and runs README.md's examples there. A
+# package may do less than a project's own code, so no other test shows that its users can build it.
+
+set -eu
+package=$(pwd)
+folder=$(mktemp -d)
+trap 'rm -r "$folder"' EXIT
+stet new "$folder/user" tool empty
+cd "$folder/user"
+stet add "$package" acme/vic
+cp package.stet ../added
+
+give_up() {
+  echo "$1"
+  cat ../report
+  exit 1
+}
+
+# Runs README.md's example of this number, and looks for a line in what it prints.
+run_example() {
+  awk -v wanted="$1" '/^```/ { on = $0 == "```stet" && ++count == wanted; next } on' \
+    "$package/README.md" >src/main.stet
+  stet run src/main.stet >../report 2>&1 || give_up "example $1 should run"
+  grep -qxF "$2" ../report || give_up "example $1 should print: $2"
+}
+
+# Proves a program that shares a controller among cores, and claims that this call leaves the heap
+# alone.
+prove_call() {
+  cat >src/main.stet <<END
+import acme/vic { Config, Controller }
+import acme/vic/multicore { Processors }
+import cores
+
+fn handle_exit(number: Int) {
+  claim never allocates
+  claim never frees
+
+  _ = $1
+}
+
+fn main() {
+  controller = Controller.new(Config { levels: 16, vectors_per_level: 16, processors: 2 })
+  with Processors = multicore.share(controller) {
+    cores.each(2, number => {
+      multicore.prepare_core()
+      handle_exit(number)
+      multicore.move_pending(number, 0, 80)
+    })
+  }
+}
+END
+  stet prove >../report 2>&1
+}
+
+# A plain controller only needs a grant.
+echo "  may use tasks" >>package.stet
+run_example 1 "the guest handles vector 80"
+
+sed '/^package acme\/vic /s/$/ trusted/' ../added >package.stet
+run_example 2 "  offered: 240 (level 15)"
+
+prove_call "Processors.raise(number, 80)" || give_up "a raise should be proved not to allocate"
+if prove_call "multicore.move_pending(number, 1, 80)" || ! grep -q may-allocate ../report; then
+  give_up "README.md says that a shared move can't be proved not to allocate"
+fi
