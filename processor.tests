@@ -1,4 +1,5 @@
 import tasks
+import /test/endings { expect_done, expect_refused, expect_stale }
 
 // Four levels of ten, so that a vector's first digit is its level.
 fn new_processor(number: u32 = 0) -> Processor {
@@ -68,20 +69,6 @@ fn Processor.enter(edit self, vector: Int) -> Acknowledged {
 }
 
 fn Processor.active_vectors(self) -> List<Int> { @active().map(entry => Int(entry.vector)) }
-
-fn expect_done(take ending: Ending) {
-  match take ending {
-    :done => {}
-    :stale => panic("it's stale")
-    :refused(reason, interrupt) => panic("{interrupt.vector} is {reason}")
-  }
-}
-
-fn expect_refused(take ending: Ending, expected: Refusal) -> Acknowledged {
-  :refused(reason, interrupt) = take ending else panic("it wasn't refused")
-  if reason != expected { panic("it was refused as {reason}") }
-  interrupt
-}
 
 test "acknowledging moves the offer from pending to active" {
   var processor = with_pending([12, 25])
@@ -178,7 +165,7 @@ test "a reset still makes an interrupt stale when the count of resets wraps" {
   before = processor.enter(15)
   processor.reset()
   after = processor.enter(15)
-  :stale = processor.end_of_interrupt(before) else panic("it wasn't stale")
+  expect_stale(processor.end_of_interrupt(before))
   expect processor.active_vectors() == [15]
   expect_done(processor.end_of_interrupt(after))
 }

@@ -1,27 +1,7 @@
+import /test/endings { expect_done, expect_refused, expect_stale }
+
 fn config(levels: Int, vectors_per_level: Int, processors: Int) -> Config {
   Config { levels, vectors_per_level, processors }
-}
-
-fn expect_done(take ending: Ending) {
-  match take ending {
-    :done => {}
-    :stale => panic("it's stale")
-    :refused(reason, interrupt) => panic("{interrupt.vector} is {reason}")
-  }
-}
-
-fn expect_stale(take ending: Ending) {
-  match take ending {
-    :stale => {}
-    :done => panic("it ended")
-    :refused(reason, interrupt) => panic("{interrupt.vector} is {reason}")
-  }
-}
-
-fn expect_wrong_processor(take ending: Ending) -> Acknowledged {
-  :refused(reason, interrupt) = take ending else panic("it wasn't refused")
-  expect reason == :wrong_processor
-  interrupt
 }
 
 // Raises a vector and acknowledges it. It can't fail, since its caller may hold another interrupt.
@@ -91,8 +71,7 @@ test "an interrupt ends only under its own processor's number" {
   var controller = Controller.new(config(2, 4, 2))
   interrupt = controller.enter(0, 5)
   ending = controller.end(each(-1, 1, 2), interrupt, hands_back: each(false, true))
-  :refused(reason, returned) = take ending else panic("it wasn't refused")
-  expect reason == :wrong_processor
+  returned = expect_refused(ending, :wrong_processor)
   expect_done(controller.end_of_interrupt(0, returned))
 }
 
@@ -102,8 +81,8 @@ test "an interrupt can't end on another controller, even one that's running the 
   on_second = second.enter(0, 5)
   before = second.snapshot()
   ending = second.end(0, on_first, hands_back: each(false, true))
-  :refused(reason, returned) = take ending else panic("it wasn't refused")
-  expect reason == :wrong_processor and second.snapshot() == before
+  returned = expect_refused(ending, :wrong_processor)
+  expect second.snapshot() == before
   expect_done(first.end_of_interrupt(0, returned))
   expect_done(second.end_of_interrupt(0, on_second))
 }
@@ -166,10 +145,10 @@ test "only its own processor takes a stale interrupt" {
   }
 
   for number in [1, 2] {
-    interrupt = expect_wrong_processor(controller.end(number, interrupt, hands_back))
+    interrupt = expect_refused(controller.end(number, interrupt, hands_back), :wrong_processor)
   }
 
-  interrupt = expect_wrong_processor(other.end(0, interrupt, hands_back))
+  interrupt = expect_refused(other.end(0, interrupt, hands_back), :wrong_processor)
   expect_stale(controller.end(0, interrupt, hands_back))
 }
 

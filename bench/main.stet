@@ -2,16 +2,9 @@
 // arguments.
 
 import random
-import vic { Config, Controller, Ending }
+import vic { Config, Controller }
 import extra/timing
-
-fn expect_done(take ending: Ending) {
-  match take ending {
-    :done => {}
-    :stale => panic("it's stale")
-    :refused(reason, interrupt) => panic("{interrupt.vector} is {reason}")
-  }
-}
+import /test/endings { expect_done }
 
 // One interrupt's whole life. Nothing else is pending, so the search for the next one runs to the
 // end of the bitmap, which is its worst case.

@@ -5,6 +5,7 @@
 import /multicore { Processors }
 import /snapshot { Buffers }
 import /vic { Acknowledged, Config, Controller }
+import /test/endings { expect_done }
 
 const samples = 25
 
@@ -44,9 +45,7 @@ fn acknowledge() -> Acknowledged {
 // Only the most urgent vector is pending, so the search for the next one covers them all.
 fn time_acknowledge(most_urgent: Int, edit scratch: [u64]) -> Duration {
   raise(most_urgent)
-  time_cold(edit scratch, () => {
-    :done = Processors.end_of_interrupt(0, acknowledge()) else panic("it didn't end")
-  })
+  time_cold(edit scratch, () => { expect_done(Processors.end_of_interrupt(0, acknowledge())) })
 }
 
 // These three make the same search. Disabled vectors aren't in it, so they couldn't lengthen it.
@@ -116,9 +115,7 @@ fn time_layout(levels: Int, vectors_per_level: Int, edit scratch: [u64]) {
 
     report("snapshot", List.filled_by(samples, _ => time_copy(edit buffers, edit scratch)))
     held.reverse()
-    for interrupt in take held {
-      :done = Processors.end_of_interrupt(0, interrupt) else panic("it didn't end")
-    }
+    for interrupt in take held { expect_done(Processors.end_of_interrupt(0, interrupt)) }
   }
 }
 

@@ -7,9 +7,10 @@
 import cores
 import exec
 import tasks
-import vic { Config, Controller, Ending }
+import vic { Config, Controller }
 import vic/multicore { Processors }
 import ./faults
+import ./endings { expect_done_or_stale }
 
 // The guest runs this many calls below where its core started.
 const depth = 100
@@ -32,10 +33,6 @@ fn prepare(core_count: Int) {
   }
 }
 
-fn expect_given_up(take ending: Ending) {
-  if take ending is :refused(reason, interrupt) { panic("{interrupt.vector} is {reason}") }
-}
-
 // Makes every call of the port. The claims have to be in a program, because the package alone
 // can't say who provides the port.
 fn call_port(number: Int, vector: Int) {
@@ -45,11 +42,11 @@ fn call_port(number: Int, vector: Int) {
   _ = Processors.offered(number)
   _ = Processors.raise(number, vector)
   if Processors.acknowledge(number) is some(interrupt) {
-    expect_given_up(Processors.hand_back(number, interrupt))
+    expect_done_or_stale(Processors.hand_back(number, interrupt))
   }
 
   if Processors.acknowledge(number) is some(interrupt) {
-    expect_given_up(Processors.end_of_interrupt(number, interrupt))
+    expect_done_or_stale(Processors.end_of_interrupt(number, interrupt))
   }
 
   for is_on in [true, false] {

@@ -1,16 +1,9 @@
 // Runs the most vectors that a configuration allows, a great many that are disabled, a very deep
 // nest and a great many processors.
 
-import vic { Acknowledged, Config, Controller, Ending }
+import vic { Acknowledged, Config, Controller }
 import vic/multicore { Processors }
-
-fn expect_done(take ending: Ending) {
-  match take ending {
-    :done => {}
-    :stale => panic("it's stale")
-    :refused(reason, interrupt) => panic("{interrupt.vector} is {reason}")
-  }
-}
+import ./endings { expect_done, expect_stale }
 
 // Ends every pending interrupt, and returns their vectors in the order that they were offered.
 fn drain(edit controller: Controller) -> List<u32> {
@@ -123,9 +116,7 @@ fn deep_nest() {
   stale = nest(edit controller, levels)
   controller.reset(0) catch e { panic("{e}") }
   var held = nest(edit controller, levels)
-  for interrupt in take stale {
-    :stale = controller.hand_back(0, interrupt) else panic("it wasn't stale")
-  }
+  for interrupt in take stale { expect_stale(controller.hand_back(0, interrupt)) }
 
   held.reverse()
   for interrupt in take held { expect_done(controller.end_of_interrupt(0, interrupt)) }

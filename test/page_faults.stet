@@ -2,9 +2,10 @@
 // say that, so it counts the page faults of every call, on layouts from the smallest to very large.
 
 import exec
-import vic { Acknowledged, Config, Controller, Ending }
+import vic { Acknowledged, Config, Controller }
 import vic/multicore { Processors }
 import ./faults
+import ./endings { expect_done, expect_stale }
 
 const processors = 2
 
@@ -13,14 +14,6 @@ const stride = 4096
 
 // A place for the interrupt that's active at each level.
 type Slots = [Acknowledged?]
-
-fn expect_done(take ending: Ending) {
-  match take ending {
-    :done => {}
-    :stale => panic("it's stale")
-    :refused(reason, interrupt) => panic("{interrupt.vector} is {reason}")
-  }
-}
 
 // Reaches all of a processor's memory. It nests an interrupt at each level, hands them all back,
 // and then delivers those and others from all over the range of vectors, which it also asserts and
@@ -65,7 +58,7 @@ fn run_plain(edit controller: Controller, number: Int, config: Config, edit held
   controller.raise(number, 0)
   last = controller.acknowledge(number) else panic("it wasn't offered")
   controller.reset(number) catch _ { panic("the reset failed") }
-  :stale = controller.end_of_interrupt(number, last) else panic("it wasn't stale")
+  expect_stale(controller.end_of_interrupt(number, last))
 }
 
 // The same calls on a shared controller, along with its reads.
@@ -113,7 +106,7 @@ fn run_shared(number: Int, config: Config, edit held: Slots) {
   _ = Processors.raise(number, 0)
   last = Processors.acknowledge(number) else panic("it wasn't offered")
   Processors.reset(number) catch _ { panic("the reset failed") }
-  :stale = Processors.hand_back(number, last) else panic("it wasn't stale")
+  expect_stale(Processors.hand_back(number, last))
 }
 
 // Runs each processor's guest, and returns how many page faults that took.

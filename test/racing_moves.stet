@@ -6,6 +6,7 @@ import cores
 import random
 import vic { Config, Controller }
 import vic/multicore { Processors }
+import ./endings { expect_done }
 
 // Processors that are 256 apart share a lock, and a move between those mustn't wait for itself.
 const guests = [0, 1, 256, 257]
@@ -20,7 +21,7 @@ fn handle_offer(number: Int, to: Int) {
 
   if Processors.acknowledge(number) is some(interrupt) {
     vector = interrupt.vector
-    :done = Processors.end_of_interrupt(number, interrupt) else panic("it didn't end")
+    expect_done(Processors.end_of_interrupt(number, interrupt))
     if not Processors.raise(to, vector) { panic("an interrupt was duplicated") }
   }
 }

@@ -2,8 +2,9 @@
 // They also disable and enable their vectors meanwhile, which mustn't lose or invent an interrupt.
 
 import cores
-import vic { Config, Controller, Ending }
+import vic { Config, Controller }
 import vic/multicore { Processors }
+import ./endings { expect_done }
 
 const guests = 4
 const rounds = 100_000
@@ -33,14 +34,6 @@ fn run_round(number: Int, round: Int, edit tally: Tally) {
 
   expect_done(Processors.end_of_interrupt(number, outer))
   tally.completed += 1
-}
-
-fn expect_done(take ending: Ending) {
-  match take ending {
-    :done => {}
-    :stale => panic("it's stale")
-    :refused(reason, interrupt) => panic("{interrupt.vector} is {reason}")
-  }
 }
 
 fn run_guest(number: Int) -> Tally {

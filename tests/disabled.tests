@@ -1,7 +1,8 @@
 import cores
 import vic { RangeError }
 import vic/multicore { Processors }
-import ./subject { Subject, expect_done, new_controller }
+import ./subject { Subject, new_controller }
+import /test/endings { expect_done, expect_stale }
 
 with Processors = multicore.share(new_controller())
 
@@ -102,7 +103,7 @@ test "a reset enables every vector of its processor, and leaves the lines alone"
   expect subject.pending() == [96, 80] and subject.active().is_empty()
   for vector in 0..256 { expect not subject.is_disabled(vector) }
   expect subject.snapshot().mask == 0 and subject.offered() == 96
-  :stale = subject.hand_back(earlier) else panic("it wasn't stale")
+  expect_stale(subject.hand_back(earlier))
   for vector in [96, 80] { subject.deassert(vector) }
   expect subject.pending().is_empty() and subject.is_disabled(96, number: 1)
 }

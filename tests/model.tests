@@ -3,6 +3,7 @@
 
 import random
 import vic { Acknowledged, Config, Controller, Ending, Interrupt, RangeError, Snapshot }
+import /test/endings { expect_stale }
 
 type Model {
   config: Config,
@@ -130,11 +131,7 @@ fn Pair.submit(
 // Gives up any one of the stale interrupts, which leaves the model as it is.
 fn Pair.give_up(edit self, edit controller: Controller, at: Int, hands_back: Bool) {
   interrupt = @stale.remove(at)
-  match @submit(edit controller, interrupt, hands_back) {
-    :stale => {}
-    :done => panic("a stale interrupt ended")
-    :refused(reason, returned) => panic("{returned.vector} is {reason}")
-  }
+  expect_stale(@submit(edit controller, interrupt, hands_back))
 }
 
 // Tries to end the interrupt at any position of the nest.

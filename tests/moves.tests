@@ -1,7 +1,8 @@
 import cores
 import vic { Snapshot }
 import vic/multicore { Processors }
-import ./subject { Subject, expect_done, new_controller }
+import ./subject { Subject, new_controller }
+import /test/endings { expect_done }
 
 with Processors = multicore.share(new_controller(processors: 3))
 

@@ -1,18 +1,11 @@
 import cores
 import random
-import vic { Acknowledged, Config, Controller, Ending, Interrupt, RangeError }
+import vic { Acknowledged, Config, Controller, Interrupt, RangeError }
 import vic/multicore { Processors }
+import /test/endings { expect_done, expect_refused }
 
 fn new_controller() -> Controller {
   Controller.new(Config { levels: 2, vectors_per_level: 2, processors: 2 })
-}
-
-fn expect_done(take ending: Ending) {
-  match take ending {
-    :done => {}
-    :stale => panic("it's stale")
-    :refused(reason, interrupt) => panic("{interrupt.vector} is {reason}")
-  }
 }
 
 test "a processor that doesn't exist never stands for one that does" {
@@ -45,8 +38,7 @@ test "an interrupt ends only under its own processor's number" {
       Processors.end_of_interrupt(number, interrupt)
     }
 
-    :refused(reason, returned) = take ending else panic("it wasn't refused")
-    expect reason == :wrong_processor
+    returned = expect_refused(ending, :wrong_processor)
     expect_done(Processors.hand_back(0, returned))
     expect Processors.offered(0)?.vector == 3
     Processors.set_mask(0, 2)

@@ -3,6 +3,7 @@ import sim
 import tasks
 import vic { Acknowledged, Config, Controller, Ending, Interrupt, Snapshot }
 import vic/multicore { Processors }
+import /test/endings { expect_done, expect_done_or_stale, expect_refused, expect_stale }
 
 fn new_controller() -> Controller {
   Controller.new(Config { levels: 16, vectors_per_level: 16, processors: 2 })
@@ -32,21 +33,6 @@ fn end(number: Int, take interrupt: Acknowledged, hands_back: Bool) -> Ending {
   }
 }
 
-// Returns true for a stale interrupt and false for one that's done.
-fn was_stale(take ending: Ending) -> Bool {
-  match take ending {
-    :stale => true
-    :done => false
-    :refused(reason, interrupt) => panic("{interrupt.vector} is {reason}")
-  }
-}
-
-fn expect_wrong_processor(take ending: Ending) -> Acknowledged {
-  :refused(reason, interrupt) = take ending else panic("it wasn't refused")
-  expect reason == :wrong_processor
-  interrupt
-}
-
 test "a reset leaves its processor as new, and stale interrupts can be given up in any order" {
   fresh = new_controller().snapshot()[0]
   with Processors = multicore.share(new_controller()) {
@@ -58,8 +44,8 @@ test "a reset leaves its processor as new, and stale interrupts can be given up 
     Processors.set_mask(0, 3) catch e { panic("{e}") }
     reset(0)
     expect snapshot(0) == fresh and snapshot(1).mask == 2 and snapshot(1).offered?.vector == 96
-    expect was_stale(Processors.end_of_interrupt(0, outer))
-    expect was_stale(Processors.hand_back(0, inner))
+    expect_stale(Processors.end_of_interrupt(0, outer))
+    expect_stale(Processors.hand_back(0, inner))
     expect snapshot(0) == fresh
   }
 }
@@ -71,11 +57,11 @@ test "a stale interrupt leaves alone the same vector that was acknowledged since
     second = enter(0, 80)
     reset(0)
     third = enter(0, 80)
-    expect was_stale(Processors.end_of_interrupt(0, first))
-    expect was_stale(Processors.hand_back(0, second))
+    expect_stale(Processors.end_of_interrupt(0, first))
+    expect_stale(Processors.hand_back(0, second))
     expect snapshot(0).active == [Interrupt { vector: 80, level: 5 }]
     expect snapshot(0).pending.is_empty()
-    expect not was_stale(Processors.end_of_interrupt(0, third))
+    expect_done(Processors.end_of_interrupt(0, third))
   }
 }
 
@@ -86,14 +72,14 @@ test "only its own processor takes a stale interrupt" {
     var interrupt = enter(0, 80)
     reset(0)
     for number in [1, 2] {
-      interrupt = expect_wrong_processor(end(number, interrupt, hands_back))
+      interrupt = expect_refused(end(number, interrupt, hands_back), :wrong_processor)
     }
 
     with Processors = other {
-      interrupt = expect_wrong_processor(end(0, interrupt, hands_back))
+      interrupt = expect_refused(end(0, interrupt, hands_back), :wrong_processor)
     }
 
-    expect was_stale(end(0, interrupt, hands_back))
+    expect_stale(end(0, interrupt, hands_back))
   }
 }
 
@@ -103,7 +89,7 @@ test "an interrupt outlives a reset of another processor, or of one that doesn't
     reset(0)
     expect Processors.reset(2) fails :no_such_processor(2)
     expect Processors.reset(-1) fails :no_such_processor(-1)
-    expect not was_stale(Processors.end_of_interrupt(1, interrupt))
+    expect_done(Processors.end_of_interrupt(1, interrupt))
   }
 }
 
@@ -141,7 +127,7 @@ test "a raise that races with a reset is wiped or left pending, and nobody sees 
       }
     }))
 
-    expect was_stale(Processors.end_of_interrupt(0, interrupt))
+    expect_stale(Processors.end_of_interrupt(0, interrupt))
     state = snapshot(0)
     expect state.mask == 0 and state.active.is_empty() and state.offered == state.pending.first()
     expect state.pending.is_empty() or state.pending == [Interrupt { vector: 224, level: 14 }]
@@ -152,7 +138,7 @@ test "a raise that races with a reset is wiped or left pending, and nobody sees 
 fn bounce() {
   for _ in 0..2 {
     interrupt = Processors.acknowledge(0) else return
-    _ = was_stale(Processors.hand_back(0, interrupt))
+    expect_done_or_stale(Processors.hand_back(0, interrupt))
   }
 }
 

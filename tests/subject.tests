@@ -151,11 +151,3 @@ pub fn Subject.pending(self, number: Int = 0) -> List<u32> {
 }
 
 pub fn Subject.active(self) -> List<u32> { @snapshot().active.map(entry => entry.vector) }
-
-pub fn expect_done(take ending: Ending) {
-  match take ending {
-    :done => {}
-    :stale => panic("it's stale")
-    :refused(reason, interrupt) => panic("{interrupt.vector} is {reason}")
-  }
-}
