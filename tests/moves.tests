@@ -1,172 +1,162 @@
 import cores
-import vic { Snapshot }
 import vic/multicore { Processors }
-import ./subject { Subject, new_controller }
+import ./subject { Subject, failure_of, new_controller }
 import /test/endings { expect_done }
 
 with Processors = multicore.share(new_controller(processors: 3))
-
-fn new_subject() -> Subject { Subject.new(is_shared: each(false, true), processors: 3) }
 
 fn all_pending(subject: Subject) -> List<List<u32>> {
   List.filled_by(3, number => subject.pending(number))
 }
 
-fn all_snapshots(subject: Subject) -> List<Snapshot> {
-  List.filled_by(3, number => subject.snapshot(number))
-}
-
 test "a move takes one vector off the first processor, and makes it pending on the second" {
-  var subject = new_subject()
-  subject.raise(80)
-  subject.raise(33)
-  expect subject.move(80, from: 0, to: 1)
-  expect subject.offered(0) == 33 and subject.offered(1) == 80 and subject.offered(2) is none
+  var subject = Subject.new(is_shared: each(false, true))
+  subject.raise(0, 80)
+  subject.raise(0, 33)
+  expect subject.move_pending(0, 1, 80)
+  expect subject.offered(0)?.vector == 33
+    and subject.offered(1)?.vector == 80
+    and subject.offered(2) is none
   expect all_pending(subject) == [[33], [80], []]
-  expect not subject.move(80, from: 0, to: 1)
-  expect subject.move(80, from: 1, to: 2)
+  expect not subject.move_pending(0, 1, 80)
+  expect subject.move_pending(1, 2, 80)
   expect all_pending(subject) == [[33], [], [80]]
 }
 
 test "a moved raise and one that already waits count as one" {
-  var subject = new_subject()
-  subject.raise(80)
-  subject.raise(80, number: 1)
-  expect subject.move(80, from: 0, to: 1)
-  interrupt = subject.expect_acknowledge(80, number: 1)
-  expect_done(subject.end_of_interrupt(interrupt, number: 1))
+  var subject = Subject.new(is_shared: each(false, true))
+  subject.raise(0, 80)
+  subject.raise(1, 80)
+  expect subject.move_pending(0, 1, 80)
+  interrupt = subject.expect_acknowledge(1, 80)
+  expect_done(subject.end_of_interrupt(1, interrupt))
   expect all_pending(subject) == [[], [], []]
 }
 
 test "a masked and disabled vector moves, and leaves those settings behind" {
-  var subject = new_subject()
-  subject.raise(80)
-  subject.disable(80)
-  subject.set_mask(16)
-  expect subject.move(80, from: 0, to: 1)
-  expect subject.offered(1) == 80
+  var subject = Subject.new(is_shared: each(false, true))
+  subject.raise(0, 80)
+  subject.set_disabled(0, 80, true)
+  subject.set_mask(0, 16)
+  expect subject.move_pending(0, 1, 80)
+  expect subject.offered(1)?.vector == 80
   expect subject.pending(0).is_empty()
     and subject.snapshot(0).mask == 16
-    and subject.is_disabled(80)
-  expect not subject.is_disabled(80, number: 1) and subject.snapshot(1).mask == 0
+    and subject.is_disabled(0, 80)
+  expect not subject.is_disabled(1, 80) and subject.snapshot(1).mask == 0
 }
 
 test "a moved interrupt competes like any other on the second processor" {
-  var subject = new_subject()
-  subject.disable(96, number: 1)
-  subject.raise(81, number: 1)
-  running = subject.expect_acknowledge(81, number: 1)
-  for vector in [80, 96, 224] { subject.raise(vector) }
-  for vector in [80, 96] { expect subject.move(vector, from: 0, to: 1) }
+  var subject = Subject.new(is_shared: each(false, true))
+  subject.set_disabled(1, 96, true)
+  subject.raise(1, 81)
+  running = subject.expect_acknowledge(1, 81)
+  for vector in [80, 96, 224] { subject.raise(0, vector) }
+  for vector in [80, 96] { expect subject.move_pending(0, 1, vector) }
   expect subject.offered(1) is none
-  subject.enable(96, number: 1)
-  expect subject.offered(1) == 96
-  expect subject.move(224, from: 0, to: 1)
-  expect subject.offered(1) == 224
-  expect_done(subject.end_of_interrupt(running, number: 1))
+  subject.set_disabled(1, 96, false)
+  expect subject.offered(1)?.vector == 96
+  expect subject.move_pending(0, 1, 224)
+  expect subject.offered(1)?.vector == 224
+  expect_done(subject.end_of_interrupt(1, running))
 }
 
 test "the second processor's mask holds back a moved interrupt" {
-  var subject = new_subject()
-  subject.set_mask(6)
-  subject.raise(80, number: 1)
-  expect subject.move(80, from: 1, to: 0)
+  var subject = Subject.new(is_shared: each(false, true))
+  subject.set_mask(0, 6)
+  subject.raise(1, 80)
+  expect subject.move_pending(1, 0, 80)
   expect subject.offered(0) is none and all_pending(subject) == [[80], [], []]
 }
 
 test "an active interrupt doesn't move, but a later raise of its vector does" {
-  var subject = new_subject()
-  subject.raise(80)
-  running = subject.expect_acknowledge(80)
-  expect not subject.move(80, from: 0, to: 1)
-  subject.raise(80)
-  expect subject.move(80, from: 0, to: 1)
-  expect subject.active() == [80] and subject.offered(1) == 80
-  expect_done(subject.end_of_interrupt(running))
+  var subject = Subject.new(is_shared: each(false, true))
+  subject.raise(0, 80)
+  running = subject.expect_acknowledge(0, 80)
+  expect not subject.move_pending(0, 1, 80)
+  subject.raise(0, 80)
+  expect subject.move_pending(0, 1, 80)
+  expect subject.active(0) == [80] and subject.offered(1)?.vector == 80
+  expect_done(subject.end_of_interrupt(0, running))
   expect subject.offered(0) is none
 }
 
 test "a hand-back restores its raise where it was acknowledged, from where it can move" {
-  var subject = new_subject()
-  subject.raise(80)
-  running = subject.expect_acknowledge(80)
-  subject.raise(80)
-  expect subject.move(80, from: 0, to: 1)
-  expect_done(subject.hand_back(running))
+  var subject = Subject.new(is_shared: each(false, true))
+  subject.raise(0, 80)
+  running = subject.expect_acknowledge(0, 80)
+  subject.raise(0, 80)
+  expect subject.move_pending(0, 1, 80)
+  expect_done(subject.hand_back(0, running))
   expect all_pending(subject) == [[80], [80], []]
-  expect subject.move(80, from: 0, to: 1)
+  expect subject.move_pending(0, 1, 80)
   expect all_pending(subject) == [[], [80], []]
 }
 
 test "a move to the same processor, or of a vector that isn't pending, changes nothing" {
-  var subject = new_subject()
-  subject.raise(80)
-  before = all_snapshots(subject)
-  expect not subject.move(80, from: 0, to: 0)
-  expect subject.offered(0) == 80
-  expect not subject.move(81, from: 0, to: 1)
-  expect subject.pending(1).is_empty() and all_snapshots(subject) == before
-}
-
-// Returns what a move fails with, in words.
-fn failure(edit subject: Subject, vector: Int, from: Int, to: Int) -> Text {
-  is_moved = subject.move_pending(from, to, vector) catch e { return "{e}" }
-  panic("it returned {is_moved}")
+  var subject = Subject.new(is_shared: each(false, true))
+  subject.raise(0, 80)
+  before = subject.snapshots()
+  expect not subject.move_pending(0, 0, 80)
+  expect subject.offered(0)?.vector == 80
+  expect not subject.move_pending(0, 1, 81)
+  expect subject.pending(1).is_empty() and subject.snapshots() == before
 }
 
 test "a move names the first number that's out of range, and changes nothing" {
-  var subject = new_subject()
-  for number in 0..each(0, 1, 3) { subject.raise(80, number) }
+  var subject = Subject.new(is_shared: each(false, true))
+  for number in 0..each(0, 1, 3) { subject.raise(number, 80) }
 
-  before = all_snapshots(subject)
-  expect failure(edit subject, 80, from: 3, to: 1) == "there is no processor 3"
-  expect failure(edit subject, 80, from: 0, to: -1) == "there is no processor -1"
-  expect failure(edit subject, 80, from: 0, to: 3) == "there is no processor 3"
-  expect failure(edit subject, 80, from: -1, to: 3) == "there is no processor -1"
-  expect failure(edit subject, 256, from: 0, to: 1) == "there is no vector 256"
-  expect failure(edit subject, 256, from: 0, to: 0) == "there is no vector 256"
-  expect failure(edit subject, 256, from: 4, to: 5) == "there is no processor 4"
-  expect failure(edit subject, 256, from: 0, to: 5) == "there is no processor 5"
+  before = subject.snapshots()
+  expect failure_of(() => subject.try_move_pending(3, 1, 80)) == "there is no processor 3"
+  expect failure_of(() => subject.try_move_pending(0, -1, 80)) == "there is no processor -1"
+  expect failure_of(() => subject.try_move_pending(0, 3, 80)) == "there is no processor 3"
+  expect failure_of(() => subject.try_move_pending(-1, 3, 80)) == "there is no processor -1"
+  expect failure_of(() => subject.try_move_pending(0, 1, 256)) == "there is no vector 256"
+  expect failure_of(() => subject.try_move_pending(0, 0, 256)) == "there is no vector 256"
+  expect failure_of(() => subject.try_move_pending(4, 5, 256)) == "there is no processor 4"
+  expect failure_of(() => subject.try_move_pending(0, 5, 256)) == "there is no processor 5"
 
   // A port would take each of these for a processor that exists.
   for bad in [3, 4, -1, 1 << 32, Int.min_value(), Int.max_value()] {
     for (from, to) in [(bad, 0), (0, bad), (bad, bad)] {
-      expect failure(edit subject, 80, from, to) == "there is no processor {bad}"
+      expect failure_of(() => subject.try_move_pending(from, to, 80))
+        == "there is no processor {bad}"
     }
   }
 
   for bad in [-1, (1 << 32) + 80, Int.min_value(), Int.max_value()] {
-    expect failure(edit subject, bad, from: 0, to: 1) == "there is no vector {bad}"
+    expect failure_of(() => subject.try_move_pending(0, 1, bad)) == "there is no vector {bad}"
   }
 
-  expect all_snapshots(subject) == before
+  expect subject.snapshots() == before
 }
 
 test "a vector that's pending only by its line doesn't move" {
-  var subject = new_subject()
-  subject.assert(80)
-  before = all_snapshots(subject)
-  expect not subject.move(80, from: 0, to: 1)
-  expect all_snapshots(subject) == before
+  var subject = Subject.new(is_shared: each(false, true))
+  subject.set_asserted(0, 80, true)
+  before = subject.snapshots()
+  expect not subject.move_pending(0, 1, 80)
+  expect subject.snapshots() == before
 }
 
 test "a raise moves from under an asserted line, which stays and keeps the vector pending" {
-  var subject = new_subject()
-  subject.assert(80)
-  subject.raise(80)
-  expect subject.move(80, from: 0, to: 1)
-  expect subject.offered(0) == 80 and subject.offered(1) == 80
-  expect subject.is_asserted(80) and not subject.is_asserted(80, number: 1)
-  subject.deassert(80)
+  var subject = Subject.new(is_shared: each(false, true))
+  subject.set_asserted(0, 80, true)
+  subject.raise(0, 80)
+  expect subject.move_pending(0, 1, 80)
+  expect subject.offered(0)?.vector == 80 and subject.offered(1)?.vector == 80
+  expect subject.is_asserted(0, 80) and not subject.is_asserted(1, 80)
+  subject.set_asserted(0, 80, false)
   expect all_pending(subject) == [[], [80], []]
 }
 
 test "a raise that's moved to an asserted line outlasts it" {
-  var subject = new_subject()
-  subject.assert(80)
-  subject.raise(80, number: 1)
-  expect subject.move(80, from: 1, to: 0)
-  subject.deassert(80)
+  var subject = Subject.new(is_shared: each(false, true))
+  subject.set_asserted(0, 80, true)
+  subject.raise(1, 80)
+  expect subject.move_pending(1, 0, 80)
+  subject.set_asserted(0, 80, false)
   expect all_pending(subject) == [[80], [], []]
 }
 

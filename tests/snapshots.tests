@@ -6,11 +6,11 @@ with Processors = multicore.share(new_controller())
 
 test "a snapshot shows the asserted lines, the disabled vectors and all that's held back" {
   var subject = Subject.new(is_shared: each(false, true))
-  for vector in [80, 96] { subject.assert(vector) }
-  subject.raise(33)
-  for vector in [33, 96, 224] { subject.disable(vector) }
-  subject.raise(34)
-  subject.set_mask(3)
+  for vector in [80, 96] { subject.set_asserted(0, vector, true) }
+  subject.raise(0, 33)
+  for vector in [33, 96, 224] { subject.set_disabled(0, vector, true) }
+  subject.raise(0, 34)
+  subject.set_mask(0, 3)
   expect "{subject.snapshot(0)}" == """
     processor 0, mask 3
       pending: 96 (level 6), 80 (level 5), 33 (level 2), 34 (level 2)
@@ -31,8 +31,8 @@ test "a snapshot shows the asserted lines, the disabled vectors and all that's h
 
 test "either list is printed without the other" {
   var subject = Subject.new(is_shared: each(false, true))
-  subject.assert(80)
-  subject.disable(96, number: 1)
+  subject.set_asserted(0, 80, true)
+  subject.set_disabled(1, 96, true)
   expect "{subject.snapshot(0)}".ends_with("offered: 80 (level 5)\n  asserted: 80 (level 5)")
   expect "{subject.snapshot(1)}".ends_with("offered: none\n  disabled: 96 (level 6)")
 }
