@@ -1,4 +1,4 @@
-import /test/endings { expect_done, expect_refused, expect_stale }
+import /test/endings { expect_done, expect_refused }
 
 fn config(levels: Int, vectors_per_level: Int, processors: Int) -> Config {
   Config { levels, vectors_per_level, processors }
@@ -8,10 +8,6 @@ fn config(levels: Int, vectors_per_level: Int, processors: Int) -> Config {
 fn Controller.enter(edit self, number: Int, vector: Int) -> Acknowledged {
   expect @raise(number, vector) catch e { panic("{e}") }
   (@acknowledge(number) catch e { panic("{e}") }) else panic("nothing was offered")
-}
-
-fn Controller.must_reset(edit self, number: Int) {
-  @reset(number) catch e { panic("{e}") }
 }
 
 fn Controller.end(
@@ -95,70 +91,4 @@ test "a snapshot covers every processor" {
     Snapshot { processor: 0, mask: 0, pending: [], masked: [], active: [], offered: none },
     Snapshot { processor: 1, mask: 0, pending: [raised], masked: [], active: [], offered: raised },
   ]
-}
-
-test "a reset leaves its processor as new, and stale interrupts can be given up in any order" {
-  fresh = Controller.new(config(16, 16, 2)).snapshot()[0]
-  var controller = Controller.new(config(16, 16, 2))
-  outer = controller.enter(0, 80)
-  inner = controller.enter(0, 224)
-  {
-    controller.raise(0, 33)
-    controller.set_mask(0, 3)
-    controller.raise(1, 96)
-    controller.set_mask(1, 2)
-    controller.reset(0)
-  } catch e {
-    panic("{e}")
-  }
-
-  after = controller.snapshot()
-  expect after[0] == fresh and after[1].mask == 2 and after[1].offered?.vector == 96
-  expect_stale(controller.end_of_interrupt(0, outer))
-  expect_stale(controller.hand_back(0, inner))
-  expect controller.snapshot() == after
-}
-
-test "a stale interrupt leaves alone the same vector that was acknowledged since" {
-  var controller = Controller.new(config(16, 16, 2))
-  first = controller.enter(0, 80)
-  controller.must_reset(0)
-  second = controller.enter(0, 80)
-  controller.must_reset(0)
-  third = controller.enter(0, 80)
-  expect_stale(controller.end_of_interrupt(0, first))
-  expect_stale(controller.hand_back(0, second))
-  expect controller.processor(0) is some(cpu)
-    and cpu.running()?.vector == 80
-    and not cpu.is_pending(80)
-  expect_done(controller.end_of_interrupt(0, third))
-}
-
-test "only its own processor takes a stale interrupt" {
-  hands_back = each(false, true)
-  var controller = Controller.new(config(16, 16, 2)), other = Controller.new(config(16, 16, 2))
-  var interrupt = controller.enter(0, 80)
-  controller.must_reset(0)
-  if each(false, true) {
-    controller.must_reset(1)
-    other.must_reset(0)
-  }
-
-  for number in [1, 2] {
-    interrupt = expect_refused(controller.end(number, interrupt, hands_back), :wrong_processor)
-  }
-
-  interrupt = expect_refused(other.end(0, interrupt, hands_back), :wrong_processor)
-  expect_stale(controller.end(0, interrupt, hands_back))
-}
-
-test "an interrupt outlives a reset of another processor, or of one that doesn't exist" {
-  var controller = Controller.new(config(16, 16, 2))
-  interrupt = controller.enter(1, 80)
-  before = controller.snapshot()
-  controller.must_reset(0)
-  expect controller.reset(2) fails :no_such_processor(2)
-  expect controller.reset(-1) fails :no_such_processor(-1)
-  expect controller.snapshot() == before
-  expect_done(controller.end_of_interrupt(1, interrupt))
 }

@@ -129,6 +129,16 @@ pub fn Subject.hand_back(edit self, number: Int, take interrupt: Acknowledged) -
 
 // These read one processor, as the port's calls of the same names do.
 
+pub fn Subject.running(self, number: Int) -> Interrupt? {
+  plain = @plain else return must(() => Processors.running(number))
+  processor_of(plain, number).running()
+}
+
+pub fn Subject.is_pending(self, number: Int, vector: Int) -> Bool {
+  plain = @plain else return must(() => Processors.is_pending(number, vector))
+  processor_of(plain, number).is_pending(vector)
+}
+
 pub fn Subject.is_asserted(self, number: Int, vector: Int) -> Bool {
   plain = @plain else return must(() => Processors.is_asserted(number, vector))
   processor_of(plain, number).is_asserted(vector)
@@ -154,6 +164,21 @@ pub fn Subject.expect_acknowledge(edit self, number: Int, vector: Int) -> Acknow
   interrupt = @acknowledge(number) else panic("{vector} wasn't offered")
   expect interrupt.vector == vector
   interrupt
+}
+
+// Raises a vector that isn't pending, and acknowledges it.
+pub fn Subject.enter(edit self, number: Int, vector: Int) -> Acknowledged {
+  expect @raise(number, vector)
+  @expect_acknowledge(number, vector)
+}
+
+pub fn Subject.end_or_hand_back(
+  edit self,
+  number: Int,
+  take interrupt: Acknowledged,
+  hands_back: Bool,
+) -> Ending {
+  if hands_back { @hand_back(number, interrupt) } else { @end_of_interrupt(number, interrupt) }
 }
 
 pub fn Subject.snapshots(self) -> List<Snapshot> {
