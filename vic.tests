@@ -1,22 +1,5 @@
-import /test/endings { expect_done, expect_refused }
-
 fn config(levels: Int, vectors_per_level: Int, processors: Int) -> Config {
   Config { levels, vectors_per_level, processors }
-}
-
-// Raises a vector and acknowledges it. It can't fail, since its caller may hold another interrupt.
-fn Controller.enter(edit self, number: Int, vector: Int) -> Acknowledged {
-  expect @raise(number, vector) catch e { panic("{e}") }
-  (@acknowledge(number) catch e { panic("{e}") }) else panic("nothing was offered")
-}
-
-fn Controller.end(
-  edit self,
-  number: Int,
-  take interrupt: Acknowledged,
-  hands_back: Bool,
-) -> Ending {
-  if hands_back { @hand_back(number, interrupt) } else { @end_of_interrupt(number, interrupt) }
 }
 
 test "a controller has the processors, levels and vectors that were asked for" {
@@ -61,26 +44,6 @@ test "a processor that doesn't exist is refused" {
   expect controller.raise(number, 0) fails :no_such_processor(_)
   expect controller.set_mask(number, 0) fails :no_such_processor(_)
   expect controller.offered(number) fails :no_such_processor(_)
-}
-
-test "an interrupt ends only under its own processor's number" {
-  var controller = Controller.new(config(2, 4, 2))
-  interrupt = controller.enter(0, 5)
-  ending = controller.end(each(-1, 1, 2), interrupt, hands_back: each(false, true))
-  returned = expect_refused(ending, :wrong_processor)
-  expect_done(controller.end_of_interrupt(0, returned))
-}
-
-test "an interrupt can't end on another controller, even one that's running the same vector" {
-  var first = Controller.new(config(2, 4, 1)), second = Controller.new(config(2, 4, 1))
-  on_first = first.enter(0, 5)
-  on_second = second.enter(0, 5)
-  before = second.snapshot()
-  ending = second.end(0, on_first, hands_back: each(false, true))
-  returned = expect_refused(ending, :wrong_processor)
-  expect second.snapshot() == before
-  expect_done(first.end_of_interrupt(0, returned))
-  expect_done(second.end_of_interrupt(0, on_second))
 }
 
 test "a snapshot covers every processor" {

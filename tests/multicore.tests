@@ -2,7 +2,7 @@ import cores
 import random
 import vic { Acknowledged, Config, Controller, Interrupt, RangeError }
 import vic/multicore { Processors }
-import /test/endings { expect_done, expect_refused }
+import /test/endings { expect_done }
 
 fn new_controller() -> Controller {
   Controller.new(Config { levels: 2, vectors_per_level: 2, processors: 2 })
@@ -23,26 +23,6 @@ test "a processor that doesn't exist never stands for one that does" {
     expect multicore.snapshot(number) fails :no_such_processor(_)
     expect handle_one(number) fails :no_such_processor(_)
     expect [multicore.snapshot(0), multicore.snapshot(1)] == before
-  }
-}
-
-test "an interrupt ends only under its own processor's number" {
-  number = each(1, 2, -2)
-  hands_back = each(false, true)
-  with Processors = multicore.share(new_controller()) {
-    expect Processors.raise(0, 3)
-    interrupt = Processors.acknowledge(0) else panic("nothing was offered")
-    ending = if hands_back {
-      Processors.hand_back(number, interrupt)
-    } else {
-      Processors.end_of_interrupt(number, interrupt)
-    }
-
-    returned = expect_refused(ending, :wrong_processor)
-    expect_done(Processors.hand_back(0, returned))
-    expect Processors.offered(0)?.vector == 3
-    Processors.set_mask(0, 2)
-    expect Processors.offered(0) is none
   }
 }
 

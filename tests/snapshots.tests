@@ -1,8 +1,29 @@
 import cores
 import vic/multicore { Processors }
+import /test/endings { expect_done }
 import ./subject { Subject, new_controller }
 
 with Processors = multicore.share(new_controller())
+
+test "a snapshot shows why a guest is stuck" {
+  with Processors = multicore.share(new_controller(4, 10, processors: 8)) {
+    var subject = Subject.new(is_shared: each(false, true))
+    low = subject.enter(7, 5)
+    high = subject.enter(7, 25)
+    for vector in [3, 21, 12, 20] { subject.raise(7, vector) }
+    subject.set_mask(7, 2)
+    expect "{subject.snapshot(7)}" == """
+      processor 7, mask 2
+        pending: 20 (level 2), 21 (level 2), 12 (level 1), 3 (level 0)
+        masked:  12 (level 1), 3 (level 0)
+        active:  5 (level 0), 25 (level 2)
+        offered: none
+      """
+    expect_done(subject.end_of_interrupt(7, high))
+    expect "{subject.snapshot(7)}".ends_with("offered: 20 (level 2)")
+    expect_done(subject.end_of_interrupt(7, low))
+  }
+}
 
 test "a snapshot shows the asserted lines, the disabled vectors and all that's held back" {
   var subject = Subject.new(is_shared: each(false, true))
