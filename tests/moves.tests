@@ -1,6 +1,6 @@
 import cores
 import vic/multicore { Processors }
-import ./subject { Subject, failure_of, new_controller }
+import ./subject { Subject, failure_of, handle_one, new_controller }
 import /test/endings { expect_done }
 
 with Processors = multicore.share(new_controller(processors: 3))
@@ -190,22 +190,15 @@ test "when moves race, the raise is always on exactly one processor" {
   expect holders().size == 1
 }
 
-// Acknowledges and ends any offered interrupt, and returns whether there was one.
-fn handle_one(number: Int) -> Bool {
-  interrupt = Processors.acknowledge(number) else return false
-  expect_done(Processors.end_of_interrupt(number, interrupt))
-  true
-}
-
 test "an interrupt whose move races with both guests is handled exactly once" {
   expect Processors.raise(0, 80)
   answers = simulate(only: [], () => cores.map([0, 1, 2], core => {
-    if core == 2 { multicore.move_pending(0, 1, 80) } else { handle_one(core) }
+    if core == 2 { multicore.move_pending(0, 1, 80) } else { handle_one(core) is not none }
   }))
 
   [on_first, on_second, is_moved] = answers else panic("a core didn't answer")
   expect on_first != is_moved
-  expect [on_first, on_second, handle_one(1)].count(is_handled => is_handled) == 1
+  expect [on_first, on_second, handle_one(1) is not none].count(is_handled => is_handled) == 1
   expect holders().is_empty()
 }
 

@@ -1,16 +1,13 @@
 import cores
 import random
-import vic { Acknowledged, Config, Controller, Interrupt, RangeError }
+import vic { Acknowledged, Controller, Interrupt, RangeError }
 import vic/multicore { Processors }
 import /test/endings { expect_done }
-
-fn new_controller() -> Controller {
-  Controller.new(Config { levels: 2, vectors_per_level: 2, processors: 2 })
-}
+import ./subject { handle_one, new_controller }
 
 test "a processor that doesn't exist never stands for one that does" {
   number = each(-1, 2, 4, Int.min_value())
-  with Processors = multicore.share(new_controller()) {
+  with Processors = multicore.share(new_controller(2, 2)) {
     expect Processors.raise(0, 1)
     before = [multicore.snapshot(0), multicore.snapshot(1)]
     expect Processors.raise(number, 3) fails :no_such_processor(_)
@@ -27,7 +24,7 @@ test "a processor that doesn't exist never stands for one that does" {
 }
 
 test "processors that were put out of order are refused, and never mistaken for each other" {
-  var reversed = multicore.share(new_controller())
+  var reversed = multicore.share(new_controller(2, 2))
   reversed.reverse()
   with Processors = reversed {
     expect Processors.raise(0, 1) fails :no_such_processor(0)
@@ -54,8 +51,7 @@ fn expect_reads() {
 }
 
 test "the mask, the running interrupt and what's pending can be read without a snapshot" {
-  controller = Controller.new(Config { levels: 16, vectors_per_level: 16, processors: 2 })
-  with Processors = multicore.share(controller) {
+  with Processors = multicore.share(new_controller()) {
     for vector in [33, 80] { expect Processors.raise(0, vector) }
     Processors.set_mask(0, 3)
     interrupt = Processors.acknowledge(0) else panic("nothing was offered")
@@ -65,7 +61,7 @@ test "the mask, the running interrupt and what's pending can be read without a s
 }
 
 test "preparing a core changes no processor" {
-  var controller = new_controller()
+  var controller = new_controller(2, 2)
   controller.raise(0, 0)
   controller.raise(1, 3)
   controller.set_asserted(0, 1, true)
@@ -181,9 +177,8 @@ test "a shared controller agrees with a plain one" (seed: u32) {
   (levels, vectors_per_level, processors) = each((4, 3, 3), (70, 1, 1), (3, 2001, 2), (2, 2, 130))
   has_resets = each(false, true)
   only_raises = each(false, true)
-  config = Config { levels, vectors_per_level, processors }
-  var plain = Controller.new(config), rng = random.new(seed)
-  with Processors = multicore.share(Controller.new(config)) {
+  var plain = new_controller(levels, vectors_per_level, processors), rng = random.new(seed)
+  with Processors = multicore.share(new_controller(levels, vectors_per_level, processors)) {
     var held = List<Twins>()
     for _ in 0..200 {
       take_random_step(edit plain, edit held, edit rng, has_resets, only_raises) catch e {
@@ -195,14 +190,6 @@ test "a shared controller agrees with a plain one" (seed: u32) {
     for twins in take held { panic("{twins.plain.vector} is still held") }
     expect List.filled_by(processors, number => multicore.snapshot(number)) == plain.snapshot()
   }
-}
-
-// Acknowledges and ends the offered interrupt, and returns its vector.
-fn handle_one(number: Int) -> Int? {
-  interrupt = try Processors.acknowledge(number)
-  vector = Int(interrupt.vector)
-  expect_done(Processors.end_of_interrupt(number, interrupt))
-  vector
 }
 
 // What one core did, as pairs of a processor and a vector.
@@ -234,7 +221,7 @@ fn run_core(core: Int) -> Tally {
 }
 
 test "when cores race, each raise that made a vector pending is handled exactly once" {
-  with Processors = multicore.share(new_controller()) {
+  with Processors = multicore.share(new_controller(2, 2)) {
     var tallies = simulate(only: [], () => cores.map([0, 1, 2], core => run_core(core)))
     var leftovers = Tally {}
     for number in 0..2 {
@@ -266,7 +253,7 @@ fn watch() {
 }
 
 test "a snapshot that races with the guest shows a single moment" {
-  with Processors = multicore.share(new_controller()) {
+  with Processors = multicore.share(new_controller(2, 2)) {
     expect Processors.raise(0, 3)
     simulate(only: [], () => cores.each(2, core => if core == 0 { bounce() } else { watch() }))
   }

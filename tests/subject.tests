@@ -14,6 +14,7 @@
 // failure, put `try_` before the name.
 
 import /multicore { Processors }
+import /test/endings { expect_done }
 import /vic { Acknowledged, Config, Controller, Ending, Interrupt, Processor, RangeError, Snapshot }
 
 pub fn new_controller(
@@ -22,6 +23,20 @@ pub fn new_controller(
   processors: Int = 2,
 ) -> Controller {
   Controller.new(Config { levels, vectors_per_level, processors }) catch e { panic("{e}") }
+}
+
+// Returns what a call fails with, in words.
+pub fn failure_of<T>(call: fn() -> T fails RangeError) -> Text {
+  _ = call() catch e { return "{e}" }
+  panic("it didn't fail")
+}
+
+// Acknowledges and ends a shared processor's offered interrupt, and returns its vector.
+pub fn handle_one(number: Int) -> Int? {
+  interrupt = try Processors.acknowledge(number)
+  vector = Int(interrupt.vector)
+  expect_done(Processors.end_of_interrupt(number, interrupt))
+  vector
 }
 
 // If there's no plain controller, the calls go to the `Processors` port.
@@ -45,12 +60,6 @@ fn shared_count() -> Int {
 
 fn must<T: Any>(call: fn() -> T fails RangeError) -> T {
   call() catch e { panic("{e}") }
-}
-
-// Returns what a call fails with, in words.
-pub fn failure_of<T>(call: fn() -> T fails RangeError) -> Text {
-  _ = call() catch e { return "{e}" }
-  panic("it didn't fail")
 }
 
 pub fn Subject.try_raise(edit self, number: Int, vector: Int) -> Bool {
