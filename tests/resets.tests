@@ -76,6 +76,27 @@ test "an interrupt outlives a reset of another processor, or of one that doesn't
   expect_done(subject.end_of_interrupt(1, interrupt))
 }
 
+test "sharing a controller keeps a stale interrupt stale, and a live one live" {
+  var controller = new_controller()
+  controller.raise(0, 80)
+  stale = controller.acknowledge(0) else panic("nothing was offered")
+  live = {
+    controller.reset(0)
+    controller.raise(0, 80)
+    controller.acknowledge(0) else panic("nothing was offered")
+  } catch e {
+    panic("{e}")
+  }
+
+  with Processors = multicore.share(controller) {
+    var subject = Subject.new(is_shared: true)
+    expect_stale(subject.hand_back(0, stale))
+    expect subject.active(0) == [80] and subject.pending(0).is_empty()
+    expect_done(subject.hand_back(0, live))
+    expect subject.active(0).is_empty() and subject.offered(0)?.vector == 80
+  }
+}
+
 fn lose_interrupt() {
   interrupt = Processors.acknowledge(0) else return
   panic("{interrupt.vector} is lost")
@@ -91,6 +112,35 @@ test "a reset frees a processor from an interrupt that a panic lost" {
   expect not Processors.is_pending(0, 80)
   expect Processors.raise(0, 80)
   expect Processors.offered(0)?.vector == 80
+}
+
+// Acknowledges an interrupt, and then uses processor time for as long as it's active.
+fn hold_forever() {
+  interrupt = Processors.acknowledge(0) else return
+  while (Processors.running(0) catch e { panic("{e}") }) is not none {}
+  expect_stale(Processors.end_of_interrupt(0, interrupt))
+}
+
+test "a reset frees a processor from an interrupt that a limit on processor time lost" {
+  sim.allow_panics(1)
+  var controller = new_controller()
+  controller.raise(0, 80)
+  var preempted = controller.acknowledge(0) else panic("nothing was offered")
+  controller.raise(0, 224) catch e { panic("{e}") }
+  with Processors = multicore.share(controller) {
+    var subject = Subject.new(is_shared: true)
+    expect tasks.isolated(
+      limits: tasks.Limits { cpu: :total(50ms) },
+      () => hold_forever(),
+    ) fails tasks.StopReport { reason: :cpu, .. }
+    expect subject.active(0) == [80, 224]
+    preempted = expect_refused(subject.end_of_interrupt(0, preempted), :out_of_order)
+
+    subject.reset(0)
+    expect_stale(subject.end_of_interrupt(0, preempted))
+    subject.raise(0, 33)
+    expect subject.offered(0)?.vector == 33
+  }
 }
 
 test "a raise that races with a reset is wiped or left pending, and nobody sees half a reset" {
