@@ -20,6 +20,19 @@ test "a bad configuration is refused" {
   expect Controller.new(config(1 << 16, 1 << 16, 1)) fails :too_many_vectors
 }
 
+fn failure_of_new(levels: Int, vectors_per_level: Int, processors: Int) -> Text {
+  _ = Controller.new(config(levels, vectors_per_level, processors)) catch e { return "{e}" }
+  panic("it didn't fail")
+}
+
+// A configuration with several faults is refused for the first.
+test failure_of_new {
+  0, 0, 0           => "levels must be from 1 to 4294967295"
+  1, 0, 0           => "vectors_per_level must be from 1 to 4294967295"
+  65_536, 65_536, 0 => "processors must be from 1 to 4294967295"
+  65_536, 65_536, 1 => "levels times vectors_per_level can't be more than 4294967295"
+}
+
 test "an interrupt reaches only the processor that it was raised on" {
   var controller = Controller.new(config(16, 16, 3))
   controller.raise(1, 0x41)

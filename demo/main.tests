@@ -120,6 +120,31 @@ test "a guest can shut down after a reset, without ending what it had acknowledg
   toy.finish()
 }
 
+test "numbers that are out of range are ignored, and a line doesn't keep a guest from stopping" {
+  toy = Toy.new()
+  var controller = take toy.controller, held = take toy.held, stdout = FakeStdout.new()
+  with Console = edit stdout {
+    play(edit controller, edit held, [
+      :device_raised(256),
+      :guest_set_mask(17),
+      :guest_acknowledged,
+      :line_asserted(64),
+      :guest_acknowledged,
+    ])
+    shut_down(edit controller, held)
+  }
+
+  expect stdout.out.utf8_lossy().trim_end() == """
+    device_raised(256) was ignored, since there is no vector 256
+    guest_set_mask(17) was ignored, since the priority mask can't be 17
+    guest_acknowledged    spurious        offering nothing
+    line_asserted(64)     ok              offering 64
+    guest_acknowledged    delivered(64)   offering nothing
+    guest_ended(64)       ok              offering 64
+    """
+  expect controller.snapshot()[cpu].active.is_empty() and controller.offered(cpu)?.vector == 64
+}
+
 // There are few vectors, so that each comes up again after a reset.
 type Vector = u32 where it < 4
 type Step = deliver(Vector) | assert(Vector) | acknowledge | end(Vector) | undo(Vector) | reset

@@ -160,6 +160,23 @@ test "a raise that's moved to an asserted line outlasts it" {
   expect all_pending(subject) == [[80], [], []]
 }
 
+test "processors that share a lock keep their own states through a move and a reset" {
+  with Processors = multicore.share(new_controller(processors: 258)) {
+    var subject = Subject.new(is_shared: true)
+    subject.raise(0, 80)
+    subject.set_mask(256, 6)
+    expect subject.move_pending(0, 256, 80)
+    expect subject.pending(0).is_empty()
+
+    subject.reset(0)
+    state = subject.snapshot(256)
+    expect state.mask == 6 and subject.pending(256) == [80] and state.masked == state.pending
+    expect subject.offered(256) is none
+    subject.set_mask(256, 5)
+    expect subject.offered(256)?.vector == 80
+  }
+}
+
 test "a move between two controllers' processors loses nothing if the second lacks the vector" {
   var mixed = multicore.share(new_controller())
   var smaller = multicore.share(new_controller(levels: 2))

@@ -3,7 +3,7 @@ import random
 import vic { Acknowledged, Controller, Interrupt, RangeError }
 import vic/multicore { Processors }
 import /test/endings { expect_done }
-import ./subject { handle_one, new_controller }
+import ./subject { failure_of, handle_one, new_controller }
 
 test "a processor that doesn't exist never stands for one that does" {
   number = each(-1, 2, 4, Int.min_value())
@@ -74,6 +74,22 @@ test "preparing a core changes no processor" {
     expect_done(Processors.hand_back(1, interrupt))
     expect multicore.snapshot(0) == before[0]
     expect multicore.snapshot(1).pending == before[1].active
+  }
+}
+
+test "the smallest controller works as usual after its core is prepared twice" {
+  with Processors = multicore.share(new_controller(1, 1, processors: 1)) {
+    expect Processors.raise(0, 0)
+    for _ in 0..2 { multicore.prepare_core() }
+    only = Interrupt { vector: 0, level: 0 }
+    expect Processors.offered(0) == only
+    expect not multicore.move_pending(0, 0, 0)
+    expect failure_of(() => multicore.move_pending(0, 1, 0)) == "there is no processor 1"
+    expect failure_of(() => Processors.set_mask(0, 2)) == "the priority mask can't be 2"
+
+    Processors.set_mask(0, 1)
+    state = multicore.snapshot(0)
+    expect state.pending == [only] and state.masked == [only] and Processors.offered(0) is none
   }
 }
 
