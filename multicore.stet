@@ -15,18 +15,13 @@ pub module
 
 must not panic
 
-import tasks
-import ./layout { max_count }
+part prepare_core
+
 import ./processor { is_refusal }
-import ./rehearsal
 import ./snapshot { Buffers, Outline }
 import ./vic {
   Acknowledged, Controller, Ending, Interrupt, Layout, Processor, RangeError, Snapshot,
 }
-
-// Once a lock has been read about 64 times in a row, the runtime has each of its readers write to a
-// word of that core's own, which has to be mapped too.
-const reads_per_lock = 128
 
 pub locked port Processors = SharedProcessor
 
@@ -49,26 +44,6 @@ pub fn share(take controller: Controller) -> List<SharedProcessor> {
   var all = List<SharedProcessor>()
   for cpu in take controller.into_processors() { all.push(SharedProcessor { cpu }) }
   all
-}
-
-// Each core calls this once before it runs a guest, so that the guest's calls don't allocate or
-// wait for pages to be mapped. `share` can't do it, since the locks and the cores' stacks are made
-// later. It changes no processor, and it allocates. With more than 64 cores, all of them have to
-// finish it before any runs a guest, since a call may read a page that another core has yet to map.
-pub fn prepare_core() uses Processors, tasks {
-  rehearsal.map_stack()
-  rehearsal.map_code()
-
-  // A core's first `atomic` block allocates a list of locks, which later ones reuse. This move has
-  // no such vector, so it only takes its locks.
-  move_pending(0, 1, -1) catch _ {}
-
-  // This maps each processor's lock. The first number that fails is past the last processor.
-  for number in 0..max_count {
-    for _ in 0..reads_per_lock {
-      _ = Processors.layout(number) catch _ { return }
-    }
-  }
 }
 
 // Returns a processor's state as it was at one moment. It isn't an operation of the port, because

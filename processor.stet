@@ -1,6 +1,8 @@
 // The interrupt state of one virtual processor. The package's users can read it, and only change it
 // through a Controller or the Processors port.
 
+part prepare_core_drop
+
 import tasks
 import ./layout { Layout, ranks_follow_arbitration }
 import ./memory { mapped_list }
@@ -40,11 +42,6 @@ pub unique type Acknowledged {
 // If an interrupt can't end yet, it's still active, so the caller gets it back. A stale one is
 // from before its processor's latest reset, and is used up without changing anything.
 pub type Ending = done | stale | refused(Refusal, Acknowledged)
-
-// Drops any interrupt that was refused. It's only for a controller that's about to be dropped too.
-internal fn abandon(take ending: Ending) {
-  if take ending is :refused(_, interrupt) { Acknowledged { .. } = take interrupt }
-}
 
 // Another controller's processor is the wrong one, even if it has the same number.
 pub type Refusal = out_of_order | wrong_processor
