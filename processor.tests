@@ -1,5 +1,5 @@
 import tasks
-import /test/endings { expect_done, expect_stale }
+import /tests/endings { expect_done, expect_stale }
 
 // Four levels of ten, so that a vector's first digit is its level.
 fn new_processor() -> Processor {

@@ -4,7 +4,7 @@
 import random
 import vic { Config, Controller }
 import extra/timing
-import /test/endings { expect_done }
+import /tests/endings { expect_done }
 
 // One interrupt's whole life. Nothing else is pending, so the search for the next one runs to the
 // end of the bitmap, which is its worst case.

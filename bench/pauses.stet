@@ -5,7 +5,7 @@
 import /multicore { Processors }
 import /snapshot { Buffers }
 import /vic { Acknowledged, Config, Controller }
-import /test/endings { expect_done }
+import /tests/endings { expect_done }
 
 const samples = 25
 

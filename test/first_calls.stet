@@ -10,7 +10,7 @@ import tasks
 import vic { Config, Controller }
 import vic/multicore { Processors }
 import ./faults
-import ./endings { expect_done_or_stale }
+import /tests/endings { expect_done_or_stale }
 
 // The guest runs this many calls below where its core started.
 const depth = 100

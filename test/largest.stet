@@ -3,7 +3,7 @@
 
 import vic { Acknowledged, Config, Controller }
 import vic/multicore { Processors }
-import ./endings { expect_done, expect_stale }
+import /tests/endings { expect_done, expect_stale }
 
 // Ends every pending interrupt, and returns their vectors in the order that they were offered.
 fn drain(edit controller: Controller) -> List<u32> {

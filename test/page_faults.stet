@@ -5,7 +5,7 @@ import exec
 import vic { Acknowledged, Config, Controller }
 import vic/multicore { Processors }
 import ./faults
-import ./endings { expect_done, expect_stale }
+import /tests/endings { expect_done, expect_stale }
 
 const processors = 2
 

@@ -6,7 +6,7 @@ import cores
 import random
 import vic { Config, Controller }
 import vic/multicore { Processors }
-import ./endings { expect_done }
+import /tests/endings { expect_done }
 
 // Processors that are 256 apart share a lock, and a move between those mustn't wait for itself.
 const guests = [0, 1, 256, 257]

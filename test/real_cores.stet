@@ -4,7 +4,7 @@
 import cores
 import vic { Config, Controller }
 import vic/multicore { Processors }
-import ./endings { expect_done }
+import /tests/endings { expect_done }
 
 const guests = 4
 const rounds = 100_000

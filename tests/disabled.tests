@@ -1,7 +1,7 @@
 import cores
 import vic/multicore { Processors }
 import ./subject { Subject, failure_of, new_controller }
-import /test/endings { expect_done, expect_stale }
+import ./endings { expect_done, expect_stale }
 
 with Processors = multicore.share(new_controller())
 

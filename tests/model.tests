@@ -3,7 +3,7 @@
 
 import random
 import vic { Acknowledged, Config, Controller, Ending, Interrupt, RangeError, Snapshot }
-import /test/endings { expect_stale }
+import ./endings { expect_stale }
 
 type Model {
   config: Config,

@@ -1,7 +1,7 @@
 import cores
 import vic/multicore { Processors }
 import ./subject { Subject, failure_of, handle_one, new_controller }
-import /test/endings { expect_done }
+import ./endings { expect_done }
 
 with Processors = multicore.share(new_controller(processors: 3))
 

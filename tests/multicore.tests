@@ -2,7 +2,7 @@ import cores
 import random
 import vic { Acknowledged, Controller, Interrupt, RangeError }
 import vic/multicore { Processors }
-import /test/endings { expect_done }
+import ./endings { expect_done }
 import ./subject { failure_of, handle_one, new_controller }
 
 test "a processor that doesn't exist never stands for one that does" {

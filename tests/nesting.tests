@@ -1,6 +1,6 @@
 import vic { Acknowledged }
 import vic/multicore { Processors }
-import /test/endings { expect_done, expect_refused }
+import ./endings { expect_done, expect_refused }
 import ./subject { Subject, new_controller }
 
 // A vector's first digit is its level.

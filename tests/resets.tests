@@ -3,7 +3,7 @@ import sim
 import tasks
 import vic { Interrupt }
 import vic/multicore { Processors }
-import /test/endings { expect_done, expect_done_or_stale, expect_refused, expect_stale }
+import ./endings { expect_done, expect_done_or_stale, expect_refused, expect_stale }
 import ./subject { Subject, new_controller }
 
 with Processors = multicore.share(new_controller())

@@ -1,6 +1,6 @@
 import cores
 import vic/multicore { Processors }
-import /test/endings { expect_done }
+import ./endings { expect_done }
 import ./subject { Subject, new_controller }
 
 with Processors = multicore.share(new_controller())

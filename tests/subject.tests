@@ -14,7 +14,7 @@
 // failure, put `try_` before the name.
 
 import /multicore { Processors }
-import /test/endings { expect_done }
+import ./endings { expect_done }
 import /vic { Acknowledged, Config, Controller, Ending, Interrupt, Processor, RangeError, Snapshot }
 
 pub fn new_controller(
