@@ -25,19 +25,16 @@ run_example() {
   grep -qxF "$2" ../report || give_up "example $1 should print: $2"
 }
 
-# Proves a program that shares a controller among cores, and claims that this call leaves the heap
-# alone.
-prove_call() {
+# Writes a program that shares a controller among cores, whose `handle_exit` has the lines on
+# standard input.
+write_program() {
   cat >src/main.stet <<END
 import acme/vic { Config, Controller }
 import acme/vic/multicore { Processors }
 import cores
 
 fn handle_exit(number: Int) {
-  claim never allocates
-  claim never frees
-
-  _ = $1
+$(cat)
 }
 
 fn main() {
@@ -51,6 +48,24 @@ fn main() {
   }
 }
 END
+}
+
+# The program has to be refused for the expected reason alone, so that a typo can't pass for that.
+refuses() {
+  write_program
+  if stet check >../report 2>&1; then give_up "$1 shouldn't compile"; fi
+  codes=$(sed -n 's/.*: error: \([a-z-]*\):.*/\1/p' ../report | sort -u)
+  [ "$codes" = "$2" ] || give_up "$1 should be refused as $2"
+}
+
+# Tries to prove that this call leaves the heap alone.
+prove_call() {
+  write_program <<END
+  claim never allocates
+  claim never frees
+
+  _ = $1
+END
   stet prove >../report 2>&1
 }
 
@@ -58,8 +73,21 @@ END
 echo "  may use tasks" >>package.stet
 run_example 1 "the guest handles vector 80"
 
+refuses "importing multicore without trusting the package" package-declares <<'END'
+  _ = Processors.raise(number, 80)
+END
+
 sed '/^package acme\/vic /s/$/ trusted/' ../added >package.stet
 run_example 2 "  offered: 240 (level 15)"
+
+refuses "a shared move inside the program's own atomic block" provider-conflict <<'END'
+  atomic Processors[number, 1] { multicore.move_pending(number, 1, 80) }
+END
+
+refuses "dropping an interrupt as prepare_core does" not-public <<'END'
+  interrupt = Processors.acknowledge(number) else return
+  Processors.hand_back(number, interrupt).drop_after_rehearsal()
+END
 
 prove_call "Processors.raise(number, 80)" || give_up "a raise should be proved not to allocate"
 if prove_call "multicore.move_pending(number, 1, 80)" || ! grep -q may-allocate ../report; then
