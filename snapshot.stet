@@ -1,9 +1,9 @@
 // A copy of one processor's state, for debugging a stuck guest.
 
 import ./bitmap { bit_at, has_bit, list_set, union }
+import ./interrupt { Interrupt, interrupt_at }
 import ./layout { Layout, ranks_follow_arbitration }
 import ./memory { mapped_list }
-import ./processor { Interrupt, interrupt_at }
 
 pub data Snapshot {
   processor: u32,
