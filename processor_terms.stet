@@ -48,6 +48,12 @@ spec fn Processor.has_same_raises_plus(self, other: Processor, added: Int) -> Bo
   }
 }
 
+spec fn Processor.has_same_raises_minus(self, other: Processor, removed: Int) -> Bool {
+  every vector: Int {
+    @is_raised(vector) == (vector != removed and other.is_raised(vector))
+  }
+}
+
 pub spec fn Processor.has_same_lines(self, other: Processor) -> Bool {
   every vector: Int { @is_asserted(vector) == other.is_asserted(vector) }
 }
@@ -88,17 +94,26 @@ spec fn Processor.is_list_of(self, list: [Interrupt], belongs: fn(Int) -> Bool) 
     }
 }
 
+// The parts of a processor that a call can change.
+type Part = raises | lines | disabled | mask | active | resets
+
+// Whether every part that isn't listed is as it was.
+spec fn Processor.differs_only_in(self, parts: [Part], before: Processor) -> Bool {
+  (parts.has(:raises) or @has_same_raises(before))
+    and (parts.has(:lines) or @has_same_lines(before))
+    and (parts.has(:disabled) or @has_same_disabled(before))
+    and (parts.has(:mask) or @mask == before.mask)
+    and (parts.has(:active) or @active() == before.active())
+    and (parts.has(:resets) or @resets == before.resets)
+}
+
 // Each of these says whether a processor is what one call should make of `before`, and whether that
-// call gave the right result.
+// call gave the right result. It names the parts that the call changes, and then says how.
 
 pub spec fn Processor.is_after_raise(self, before: Processor, vector: Int, is_new: Bool) -> Bool {
-  is_new == not before.is_pending(vector)
+  @differs_only_in([:raises], before)
     and @has_same_raises_plus(before, vector)
-    and @has_same_lines(before)
-    and @has_same_disabled(before)
-    and @mask == before.mask
-    and @active() == before.active()
-    and @resets == before.resets
+    and is_new == not before.is_pending(vector)
 }
 
 pub spec fn Processor.is_after_remove_raise(
@@ -108,15 +123,7 @@ pub spec fn Processor.is_after_remove_raise(
   was_raised: Bool,
 ) -> Bool {
   if not before.is_raised(vector) { return not was_raised and identical(self, before) }
-  was_raised
-    and @has_same_lines(before)
-    and @has_same_disabled(before)
-    and @mask == before.mask
-    and @active() == before.active()
-    and @resets == before.resets
-    and every other: Int {
-      @is_raised(other) == (other != vector and before.is_raised(other))
-    }
+  @differs_only_in([:raises], before) and @has_same_raises_minus(before, vector) and was_raised
 }
 
 pub spec fn Processor.is_after_set_asserted(
@@ -126,12 +133,8 @@ pub spec fn Processor.is_after_set_asserted(
   is_asserted: Bool,
   is_changed: Bool,
 ) -> Bool {
-  is_changed == (is_asserted != before.is_asserted(vector))
-    and @has_same_raises(before)
-    and @has_same_disabled(before)
-    and @mask == before.mask
-    and @active() == before.active()
-    and @resets == before.resets
+  @differs_only_in([:lines], before)
+    and is_changed == (is_asserted != before.is_asserted(vector))
     and every other: Int {
       @is_asserted(other) == if other == vector { is_asserted } else { before.is_asserted(other) }
     }
@@ -144,40 +147,26 @@ pub spec fn Processor.is_after_set_disabled(
   is_disabled: Bool,
   is_changed: Bool,
 ) -> Bool {
-  is_changed == (is_disabled != before.is_disabled(vector))
-    and @has_same_raises(before)
-    and @has_same_lines(before)
-    and @mask == before.mask
-    and @active() == before.active()
-    and @resets == before.resets
+  @differs_only_in([:disabled], before)
+    and is_changed == (is_disabled != before.is_disabled(vector))
     and every other: Int {
       @is_disabled(other) == if other == vector { is_disabled } else { before.is_disabled(other) }
     }
 }
 
 pub spec fn Processor.is_after_set_mask(self, before: Processor, mask: Int) -> Bool {
-  @mask == mask
-    and @has_same_raises(before)
-    and @has_same_lines(before)
-    and @has_same_disabled(before)
-    and @active() == before.active()
-    and @resets == before.resets
+  @differs_only_in([:mask], before) and @mask == mask
 }
 
 pub spec fn Processor.is_after_acknowledge(self, before: Processor, taken: Acknowledged?) -> Bool {
   offer = before.offered() else return taken is none and identical(self, before)
-  taken is some(interrupt)
+  @differs_only_in([:raises, :active], before)
+    and @has_same_raises_minus(before, offer.vector)
+    and @active() == before.active() + [offer]
+    and taken is some(interrupt)
     and interrupt.vector == offer.vector
     and interrupt.used_raise == before.is_raised(offer.vector)
     and @is_running(interrupt)
-    and @has_same_lines(before)
-    and @has_same_disabled(before)
-    and @mask == before.mask
-    and @active() == before.active() + [offer]
-    and @resets == before.resets
-    and every vector: Int {
-      @is_raised(vector) == (vector != offer.vector and before.is_raised(vector))
-    }
 }
 
 pub spec fn Processor.is_after_end_of_interrupt(
@@ -188,13 +177,9 @@ pub spec fn Processor.is_after_end_of_interrupt(
 ) -> Bool {
   if before.is_stale(interrupt) { return ending is :stale and identical(self, before) }
   if not before.is_running(interrupt) { return @is_after_refusal(before, interrupt, ending) }
-  ending is :done
-    and @has_same_raises(before)
-    and @has_same_lines(before)
-    and @has_same_disabled(before)
-    and @mask == before.mask
+  @differs_only_in([:active], before)
     and @active() == before.active()[..before.active().size - 1]
-    and @resets == before.resets
+    and ending is :done
 }
 
 pub spec fn Processor.is_after_hand_back(
@@ -203,27 +188,23 @@ pub spec fn Processor.is_after_hand_back(
   interrupt: Acknowledged,
   ending: Ending,
 ) -> Bool {
-  if before.is_stale(interrupt) { return ending is :stale and identical(self, before) }
-  if not before.is_running(interrupt) { return @is_after_refusal(before, interrupt, ending) }
-  ending is :done
-    and (if interrupt.used_raise {
-      @has_same_raises_plus(before, interrupt.vector)
-    } else {
-      @has_same_raises(before)
-    })
-    and @has_same_lines(before)
-    and @has_same_disabled(before)
-    and @mask == before.mask
+  // With no raise to restore, it's just an end of interrupt.
+  if not (before.is_running(interrupt) and interrupt.used_raise) {
+    return @is_after_end_of_interrupt(before, interrupt, ending)
+  }
+
+  @differs_only_in([:raises, :active], before)
+    and @has_same_raises_plus(before, interrupt.vector)
     and @active() == before.active()[..before.active().size - 1]
-    and @resets == before.resets
+    and ending is :done
 }
 
 pub spec fn Processor.is_after_reset(self, before: Processor) -> Bool {
-  @mask == 0
+  @differs_only_in([:raises, :disabled, :mask, :active, :resets], before)
+    and (every vector: Int { not @is_raised(vector) and not @is_disabled(vector) })
+    and @mask == 0
     and @active().is_empty()
     and @resets == before.resets +% 1
-    and @has_same_lines(before)
-    and every vector: Int { not @is_raised(vector) and not @is_disabled(vector) }
 }
 
 spec fn Processor.is_after_refusal(
