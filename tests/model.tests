@@ -4,6 +4,7 @@
 import random
 import vic { Acknowledged, Config, Controller, Ending, Interrupt, RangeError, Snapshot }
 import ./endings { expect_stale }
+import ./mix { Mix }
 
 type Model {
   config: Config,
@@ -152,7 +153,7 @@ fn Pair.end(edit self, edit controller: Controller, at: Int, hands_back: Bool) {
   }
 }
 
-fn Pair.take_random_step(edit self, edit controller: Controller, edit rng: random.Rng) {
+fn Pair.take_delivery_step(edit self, edit controller: Controller, edit rng: random.Rng) {
   config = @model.config
   count = config.levels * config.vectors_per_level
   match rng.below(10) {
@@ -170,6 +171,7 @@ fn Pair.take_random_step(edit self, edit controller: Controller, edit rng: rando
   }
 }
 
+// Resets the processor, or gives up an interrupt that an earlier reset made stale.
 fn Pair.take_reset_step(edit self, edit controller: Controller, edit rng: random.Rng) {
   if @stale.is_empty() or rng.below(2) == 0 {
     @reset(edit controller)
@@ -257,22 +259,18 @@ fn Model.snapshot(self, processor: u32) -> Snapshot {
   }
 }
 
-// Runs random steps on two processors, and compares both with their models after each one. Some
-// runs have no resets, so that interrupts can pile up, and some only ever raise a vector.
-fn compare(levels: Int, vectors_per_level: Int, seed: u32, has_resets: Bool, only_raises: Bool) {
+// Runs random steps on two processors, and compares both with their models after each one.
+fn compare(levels: Int, vectors_per_level: Int, mix: Mix, seed: u32) {
   config = Config { levels, vectors_per_level, processors: 2 }
   var controller = Controller.new(config), rng = random.new(seed), pairs = List<Pair>()
   for number in 0..2 { pairs.push(Pair { number, model: Model { config } }) }
   for _ in 0..300 {
     number = rng.below(2)
-    if has_resets and rng.below(8) == 0 {
-      pairs[number].take_reset_step(edit controller, edit rng)
-    } else if not only_raises and rng.below(3) == 0 {
-      pairs[number].take_vector_step(edit controller, edit rng)
-    } else if not only_raises and rng.below(6) == 0 {
-      take_move_step(edit pairs, edit controller, edit rng)
-    } else {
-      pairs[number].take_random_step(edit controller, edit rng)
+    match mix.draw(edit rng) {
+      :delivery => pairs[number].take_delivery_step(edit controller, edit rng)
+      :vector_change => pairs[number].take_vector_step(edit controller, edit rng)
+      :move => take_move_step(edit pairs, edit controller, edit rng)
+      :reset => pairs[number].take_reset_step(edit controller, edit rng)
     }
 
     expect controller.snapshot() == [pairs[0].model.snapshot(0), pairs[1].model.snapshot(1)]
@@ -290,25 +288,21 @@ fn Pair.finish(take self, edit controller: Controller) {
   for interrupt in take @stale { panic("{interrupt.vector} is still held") }
 }
 
+// Interrupts can pile up in the runs that have no resets.
+const mixes = [
+  Mix { deliveries: 1 },
+  Mix { deliveries: 7, resets: 1 },
+  Mix { deliveries: 5, vector_changes: 3, moves: 1 },
+  Mix { deliveries: 35, vector_changes: 21, moves: 7, resets: 9 },
+]
+
 type Small = Int where 1 <= it <= 9
 
 test "small controllers agree with the model" (levels: Small, vectors_per_level: Small, seed: u32) {
-  compare(
-    levels,
-    vectors_per_level,
-    seed,
-    has_resets: each(false, true),
-    only_raises: each(false, true),
-  )
+  compare(levels, vectors_per_level, each(mixes), seed)
 }
 
 test "controllers that span many words agree with the model" (seed: u32) {
   (levels, vectors_per_level) = each((16, 16), (3, 65), (130, 1), (1, 8200), (7, 2001))
-  compare(
-    levels,
-    vectors_per_level,
-    seed,
-    has_resets: each(false, true),
-    only_raises: each(false, true),
-  )
+  compare(levels, vectors_per_level, each(mixes), seed)
 }

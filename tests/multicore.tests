@@ -3,6 +3,7 @@ import random
 import vic { Acknowledged, Controller, Interrupt, RangeError }
 import vic/multicore { Processors }
 import ./endings { expect_done }
+import ./mix { Mix }
 import ./subject { failure_of, handle_one, new_controller }
 
 test "a processor that doesn't exist never stands for one that does" {
@@ -97,21 +98,38 @@ test "the smallest controller works as usual after its core is prepared twice" {
 type Twins { number: Int, shared: Acknowledged, plain: Acknowledged }
 
 // Makes the same random call on the shared controller and on a plain one.
-fn take_random_step(
-  edit plain: Controller,
-  edit held: List<Twins>,
-  edit rng: random.Rng,
-  has_resets: Bool,
-  only_raises: Bool,
-) {
+fn take_step(edit plain: Controller, edit held: List<Twins>, mix: Mix, edit rng: random.Rng) {
   number = rng.below(plain.processor_count())
-  match rng.below(6) {
-    _ if has_resets and rng.below(16) == 0 => {
+  match mix.draw(edit rng) {
+    :delivery => take_delivery_step(edit plain, edit held, number, edit rng)
+    :vector_change => take_vector_step(edit plain, number, edit rng)
+    :move => take_move_step(edit plain, number, edit rng)
+    :reset => {
       Processors.reset(number)
       plain.reset(number)
     }
-    _ if not only_raises and rng.below(3) == 0 => change_vector(edit plain, number, edit rng)
-    _ if not only_raises and rng.below(6) == 0 => move_vector(edit plain, number, edit rng)
+  }
+
+  expect_same_reads(plain, number, vector: rng.below(plain.layout.vector_count() + 2) - 1)
+}
+
+fn expect_same_reads(plain: Controller, number: Int, vector: Int) {
+  expect Processors.offered(number) == plain.offered(number)
+  cpu = plain.processor(number) else panic("there's no processor {number}")
+  expect cpu.snapshot() == multicore.snapshot(number)
+  expect Processors.mask(number) == cpu.mask and Processors.running(number) == cpu.running()
+  expect Processors.is_pending(number, vector) == cpu.is_pending(vector)
+  expect Processors.is_asserted(number, vector) == cpu.is_asserted(vector)
+  expect Processors.is_disabled(number, vector) == cpu.is_disabled(vector)
+}
+
+fn take_delivery_step(
+  edit plain: Controller,
+  edit held: List<Twins>,
+  number: Int,
+  edit rng: random.Rng,
+) {
+  match rng.below(6) {
     0 | 1 => {
       vector = rng.below(plain.layout.vector_count())
       expect Processors.raise(number, vector) == plain.raise(number, vector)
@@ -130,19 +148,10 @@ fn take_random_step(
       end(edit plain, edit held, rng.below(held.size), rng.below(3) == 0)
     }
   }
-
-  expect Processors.offered(number) == plain.offered(number)
-  cpu = plain.processor(number) else panic("there's no processor {number}")
-  expect cpu.snapshot() == multicore.snapshot(number)
-  expect Processors.mask(number) == cpu.mask and Processors.running(number) == cpu.running()
-  probe = rng.below(plain.layout.vector_count() + 2) - 1
-  expect Processors.is_pending(number, probe) == cpu.is_pending(probe)
-  expect Processors.is_asserted(number, probe) == cpu.is_asserted(probe)
-  expect Processors.is_disabled(number, probe) == cpu.is_disabled(probe)
 }
 
 // Half of the time it picks the vector that's offered, where a change matters most.
-fn change_vector(edit plain: Controller, number: Int, edit rng: random.Rng) {
+fn take_vector_step(edit plain: Controller, number: Int, edit rng: random.Rng) {
   vector = if plain.offered(number) is some(offer) and rng.below(2) == 0 {
     Int(offer.vector)
   } else {
@@ -160,7 +169,7 @@ fn change_vector(edit plain: Controller, number: Int, edit rng: random.Rng) {
 }
 
 // It picks a vector that's pending, if there is one.
-fn move_vector(edit plain: Controller, from: Int, edit rng: random.Rng) {
+fn take_move_step(edit plain: Controller, from: Int, edit rng: random.Rng) {
   to = rng.below(plain.processor_count())
   vector = rng.choice(multicore.snapshot(from).pending)?.vector else 0
   expect multicore.move_pending(from, to, vector) == plain.move_pending(from, to, vector)
@@ -188,18 +197,22 @@ fn end(edit controller: Controller, edit held: List<Twins>, at: Int, hands_back:
   }
 }
 
-// Past 128 processors, two share a lock.
+// Interrupts can pile up in the runs that have no resets.
+const mixes = [
+  Mix { deliveries: 1 },
+  Mix { deliveries: 15, resets: 1 },
+  Mix { deliveries: 5, vector_changes: 3, moves: 1 },
+  Mix { deliveries: 25, vector_changes: 15, moves: 5, resets: 3 },
+]
+
 test "a shared controller agrees with a plain one" (seed: u32) {
   (levels, vectors_per_level, processors) = each((4, 3, 3), (70, 1, 1), (3, 2001, 2), (2, 2, 130))
-  has_resets = each(false, true)
-  only_raises = each(false, true)
+  mix = each(mixes)
   var plain = new_controller(levels, vectors_per_level, processors), rng = random.new(seed)
   with Processors = multicore.share(new_controller(levels, vectors_per_level, processors)) {
     var held = List<Twins>()
     for _ in 0..200 {
-      take_random_step(edit plain, edit held, edit rng, has_resets, only_raises) catch e {
-        panic("{e}")
-      }
+      take_step(edit plain, edit held, mix, edit rng) catch e { panic("{e}") }
     }
 
     while held.size > 0 { end(edit plain, edit held, held.size - 1, false) }
