@@ -5,6 +5,7 @@ import exec
 import vic { Acknowledged, Config, Controller }
 import vic/multicore { Processors }
 import ./faults
+import ./guest_calls { GuestCalls, Shared }
 import /tests/endings { expect_done, expect_stale }
 
 const processors = 2
@@ -15,31 +16,36 @@ const stride = 4096
 // A place for the interrupt that's active at each level.
 type Slots = [Acknowledged?]
 
-// Reaches all of a processor's memory. It nests an interrupt at each level, hands them all back,
-// and then delivers those and others from all over the range of vectors, which it also asserts and
-// disables for a while, and moves to another processor and back. Last, it resets the processor
-// inside a handler.
-fn run_plain(edit controller: Controller, number: Int, config: Config, edit held: Slots) {
+// Reaches all of a processor's memory, and reads its state along the way. It nests an interrupt at
+// each level, hands them all back, and then delivers those and others from all over the range of
+// vectors, which it also asserts and disables for a while, and moves to another processor and back.
+// Last, it resets the processor inside a handler, and gives up the stale interrupt in each way.
+fn run_guest(edit controller: any GuestCalls, number: Int, config: Config, edit held: Slots) {
   claim never allocates
   claim never frees
 
   controller.set_mask(number, 0)
   for level in 0..config.levels {
-    controller.raise(number, level * config.vectors_per_level)
+    _ = controller.raise(number, level * config.vectors_per_level)
     if replace(edit held[level], controller.acknowledge(number)) is some(other) {
       panic("{other.vector} is still held")
     }
   }
 
+  if controller.mask(number) != 0 { panic("the mask has changed") }
   for level in reverse 0..config.levels {
+    if controller.running(number)?.level != u32(level) { panic("level {level} isn't running") }
     expect_done(controller.hand_back(number, held[level].take() else panic("it wasn't offered")))
   }
 
   for vector in 0..config.levels * config.vectors_per_level by stride {
-    controller.raise(number, vector)
+    was_pending = controller.is_pending(number, vector)
+    if controller.raise(number, vector) == was_pending { panic("{vector} was misread") }
     for is_on in [true, false] {
-      controller.set_asserted(number, vector, is_on)
-      controller.set_disabled(number, vector, is_on)
+      _ = controller.set_asserted(number, vector, is_on)
+      _ = controller.set_disabled(number, vector, is_on)
+      if controller.is_asserted(number, vector) != is_on { panic("a line was misread") }
+      if controller.is_disabled(number, vector) != is_on { panic("a vector was misread") }
     }
   }
 
@@ -55,67 +61,27 @@ fn run_plain(edit controller: Controller, number: Int, config: Config, edit held
     expect_done(controller.end_of_interrupt(number, interrupt))
   }
 
-  controller.raise(number, 0)
-  last = controller.acknowledge(number) else panic("it wasn't offered")
-  controller.reset(number) catch _ { panic("the reset failed") }
-  expect_stale(controller.end_of_interrupt(number, last))
-}
-
-// The same calls on a shared controller, along with its reads.
-fn run_shared(number: Int, config: Config, edit held: Slots) {
-  claim never allocates
-  claim never frees
-
-  Processors.set_mask(number, 0)
-  for level in 0..config.levels {
-    _ = Processors.raise(number, level * config.vectors_per_level)
-    if replace(edit held[level], Processors.acknowledge(number)) is some(other) {
-      panic("{other.vector} is still held")
-    }
+  for hands_back in [false, true] {
+    _ = controller.raise(number, 0)
+    last = controller.acknowledge(number) else panic("it wasn't offered")
+    controller.reset(number) catch _ { panic("the reset failed") }
+    expect_stale(
+      if hands_back {
+        controller.hand_back(number, last)
+      } else {
+        controller.end_of_interrupt(number, last)
+      }
+    )
   }
-
-  if Processors.mask(number) != 0 { panic("the mask has changed") }
-  for level in reverse 0..config.levels {
-    if Processors.running(number)?.level != u32(level) { panic("level {level} isn't running") }
-    expect_done(Processors.hand_back(number, held[level].take() else panic("it wasn't offered")))
-  }
-
-  for vector in 0..config.levels * config.vectors_per_level by stride {
-    was_pending = Processors.is_pending(number, vector)
-    if Processors.raise(number, vector) == was_pending { panic("{vector} was misread") }
-    for is_on in [true, false] {
-      _ = Processors.set_asserted(number, vector, is_on)
-      _ = Processors.set_disabled(number, vector, is_on)
-      if Processors.is_asserted(number, vector) != is_on { panic("a line was misread") }
-      if Processors.is_disabled(number, vector) != is_on { panic("a vector was misread") }
-    }
-  }
-
-  neighbor = (number + 1) % processors
-  for (from, to) in [(number, neighbor), (neighbor, number)] {
-    for vector in 0..config.levels * config.vectors_per_level by stride {
-      if not multicore.move_pending(from, to, vector) { panic("{vector} didn't move") }
-    }
-  }
-
-  while Processors.offered(number) is not none {
-    interrupt = Processors.acknowledge(number) else panic("an offer was withdrawn")
-    expect_done(Processors.end_of_interrupt(number, interrupt))
-  }
-
-  _ = Processors.raise(number, 0)
-  last = Processors.acknowledge(number) else panic("it wasn't offered")
-  Processors.reset(number) catch _ { panic("the reset failed") }
-  expect_stale(Processors.hand_back(number, last))
 }
 
 // Runs each processor's guest, and returns how many page faults that took.
-fn faults_in(config: Config, run_guest: fn(Int, edit Slots) fails vic.RangeError) -> Int {
+fn faults_in(edit controller: any GuestCalls, config: Config) -> Int {
   var held = List<Acknowledged?>()
   for _ in 0..config.levels { held.push(none) }
 
   count = faults.count_during(() => {
-    for number in 0..processors { run_guest(number, edit held) }
+    for number in 0..processors { run_guest(edit controller, number, config, edit held) }
   })
 
   for slot in take held {
@@ -128,13 +94,9 @@ fn faults_in(config: Config, run_guest: fn(Int, edit Slots) fails vic.RangeError
 fn faults_with(levels: Int, vectors_per_level: Int, is_shared: Bool) -> Int {
   config = Config { levels, vectors_per_level, processors }
   var controller = Controller.new(config)
-  if is_shared {
-    with Processors = multicore.share(controller) {
-      faults_in(config, (number, edit held) => run_shared(number, config, edit held))
-    }
-  } else {
-    faults_in(config, (number, edit held) => run_plain(edit controller, number, config, edit held))
-  }
+  if not is_shared { return faults_in(edit controller, config) }
+  var shared = Shared {}
+  with Processors = multicore.share(controller) { faults_in(edit shared, config) }
 }
 
 // Each case gets its own process, since one that reused another's memory would find it mapped.
