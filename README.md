@@ -1,28 +1,25 @@
 # vic
 
-A virtual interrupt controller for small hypervisors, as a Stet package. For each virtual processor
-it offers the most urgent pending interrupt, tracks the nested active ones, and makes them end in
-order. It allocates its memory once, so entering and leaving a guest never touches the heap.
+This Stet package is a virtual interrupt controller for small hypervisors. Devices raise numbered
+interrupts, which are called vectors, on a virtual processor. The controller offers the guest the
+most urgent one, keeps track of the handlers that preempt each other, and makes them end in order.
+It allocates its memory once, so entering and leaving a guest never touches the heap.
 
-Add it to a program with `stet add PATH/TO/THIS/FOLDER acme/vic`, under any scope that you like.
-Then write `may use tasks` below its entry in package.stet. It starts no task, and only needs that
-grant so that `Controller.new` can get an id that no other controller has.
-
-**To share a controller among cores, write `trusted` at the end of that entry,** in place of the
-grant. A shared move is an `atomic` block, which Stet only allows in a trusted package, so a program
-that imports `multicore` doesn't compile otherwise. That gives the package all of your program's
-rights, though it uses no more of them, and lets your proofs assume its claims.
+## Delivering an interrupt
+Here two devices raise interrupts. The guest has masked the less urgent one, so it acknowledges the
+other, handles it and ends it.
 
 ```stet
 import acme/vic { Config, Controller }
 
 fn main() {
   var controller = Controller.new(Config { levels: 16, vectors_per_level: 16, processors: 4 })
-  controller.raise(0, 0x21)  // Vector 33 is at level 2.
-  controller.raise(0, 0x50)  // Vector 80 is at level 5.
+  controller.set_mask(0, 3)  // Processor 0 holds back the levels below 3.
+  controller.raise(0, 33)    // Vector 33 is at level 2.
+  controller.raise(0, 80)    // Vector 80 is at level 5.
 
-  controller.set_mask(0, 3)
-  while controller.acknowledge(0) is some(interrupt) {
+  // Deliver at most one interrupt each time that you enter the guest.
+  if controller.acknowledge(0) is some(interrupt) {
     Console.print("the guest handles vector {interrupt.vector}")
     match controller.end_of_interrupt(0, interrupt) {
       :done => {}
@@ -43,9 +40,22 @@ processor 0, mask 3
   offered: none
 ```
 
+To run it, make a program and add this package to it, under any scope that you like:
+
+```sh
+stet new hypervisor tool empty
+cd hypervisor
+stet add PATH/TO/THIS/FOLDER acme/vic
+echo "  may use tasks" >>package.stet
+```
+
+Then save the example as src/main.stet, and run `stet run src/main.stet`. The package starts no
+task. It only needs `may use tasks` so that `Controller.new` can get an id that no other controller
+has. A program that uses a plain controller, as this one does, doesn't have to trust the package.
+
 A real guest ends its interrupts on later exits, and can't be trusted to name the right ones.
-demo/main.stet is a toy hypervisor that handles both, and is the place to start. It also has a
-device with a line. Build and run it with `stet build demo/main.stet -o tmp/demo && tmp/demo`.
+demo/main.stet is a toy hypervisor that handles both, and is the place to start your own. It also
+has a device with a line. In this folder, run `stet build demo/main.stet -o tmp/demo && tmp/demo`.
 
 ## Calls
 Level 0 has the first `vectors_per_level` vectors, level 1 the next, and so on. **A higher level is
@@ -66,12 +76,14 @@ refuse it.
 | `hand_back(n, interrupt)` | The same, for one that never reached the guest. Restores the raise that its acknowledge used up, if there was one. |
 | `reset(n)` | Leaves the processor with nothing raised, active or disabled, and mask 0. Its lines stay as they are. |
 | `processor(n)` | Returns the processor to read, by `mask`, `running()`, `active()`, `is_pending(vector)`, `is_asserted(vector)`, `is_disabled(vector)` or `snapshot()`. |
-| `snapshot()` | Copies each processor's pending, masked and active interrupts, asserted lines and disabled vectors. It allocates. |
+| `snapshot()` | Copies each processor's pending, masked and active interrupts, asserted lines and disabled vectors. It allocates, and can take far more memory than the controller does (see "Memory"). |
 
-A program that drops, reuses or forges an `Acknowledged` doesn't compile. Any processor but its own
-refuses it as `:wrong_processor`, even one with the same number in another controller. A panic does
-lose one, and so does a limit that stops the task that holds it. So if your program survives that,
-as with `tasks.isolated`, the interrupt stays active until you reset its processor.
+## Holding an interrupt
+You have to give each `Acknowledged` back to its own processor. Any other refuses it as
+`:wrong_processor`, even one with the same number in another controller. A program that drops,
+reuses or forges one doesn't compile. A panic does lose one, and so does a limit that stops the task
+that holds it. So if your program survives that, as with `tasks.isolated`, the interrupt stays
+active until you reset its processor.
 
 An `Acknowledged` from before its processor's latest reset is stale. You still have to pass it to
 `end_of_interrupt` or `hand_back` on that processor, which uses it up, changes nothing and returns
@@ -87,38 +99,36 @@ keep a slot for each vector, expect any slot to be stale, as the demo does:
 ## Lines and disabled vectors
 Every vector has a line on each processor, which starts deasserted. A vector is pending while its
 line is asserted, or a raise of it is waiting, or both. Acknowledging leaves the line alone, so the
-vector is offered again after each end of interrupt, until its device deasserts it. Deasserting never
-removes a raise or ends an active interrupt.
+vector is offered again after each end of interrupt, until its device deasserts it. Deasserting
+never removes a raise or ends an active interrupt.
+
+**Don't acknowledge in a loop until nothing is offered.** That loop never ends while a line stays
+asserted.
 
 **A line is simply on or off.** Asserts aren't counted, so devices that share one have to combine
 their states first, as in `controller.set_asserted(0, 80, disk_is_waiting or serial_is_waiting)`.
 
-Every vector starts enabled. A disabled one can be raised, asserted and deasserted, and is pending as
-usual, but the offer goes to the best of the rest. Once it's enabled it competes again. If it's
+Every vector starts enabled. A disabled one can be raised, asserted and deasserted, and is pending
+as usual, but the offer goes to the best of the rest. Once it's enabled it competes again. If it's
 active, it still sets the running priority, and ends or is handed back as usual.
 
 ## Moving a pending interrupt
-When a guest points a device at another processor, or takes one offline, `move_pending(from, to,
-vector)` makes the pending interrupt follow. It moves even if it's masked or disabled on `from`, and
-then competes like any other on `to`. If a raise already waits there, the two count as one. Masks and
-disabled vectors stay where they are, and an active interrupt ends where it was acknowledged. If you
-hand one back, it's pending there again, so do that before you move it.
+When a guest points a device at another processor, or takes one offline,
+`move_pending(from, to, vector)` makes the pending interrupt follow. It moves even if it's masked or
+disabled on `from`, and then competes like any other on `to`. If a raise already waits there, the
+two count as one. Masks and disabled vectors stay where they are, and an active interrupt ends where
+it was acknowledged. If you hand one back, it's pending there again, so do that before you move it.
 
-The call returns false and changes nothing if no raise is waiting on `from`, or if `from` is `to`. It
-fails for the first of its three numbers that's out of range, whether or not anything is pending.
+The call returns false and changes nothing if no raise is waiting on `from`, or if `from` is `to`.
+It fails for the first of its three numbers that's out of range, whether or not anything is pending.
 
 **An asserted line doesn't move.** It keeps its vector pending on `from`, even if a raise moves, and
 by itself gives the call nothing to move. To point such a device at another processor, deassert its
 old line and assert its new one.
 
 ## Several cores
-To let devices and other processors raise interrupts from any thread, mark the package as `trusted`
-(see above) and share the controller. The `Processors` port has the calls above, apart from
-`move_pending`, `processor` and `snapshot`. To read a processor without allocating, it has
-`mask(n)`, `running(n)`, `is_pending(n, vector)`, `is_asserted(n, vector)` and
-`is_disabled(n, vector)`. They fail for a bad `n`, and a vector that's out of range isn't pending,
-asserted or disabled. To move an interrupt, call `multicore.move_pending(from, to, vector)`, and to
-take a snapshot, call `multicore.snapshot(n)`.
+To let devices and other processors raise interrupts from any thread, share the controller. Its
+calls then go through the `Processors` port.
 
 ```stet
 import acme/vic { Config, Controller }
@@ -137,6 +147,25 @@ fn main() {
   }
 }
 ```
+```
+processor 0, mask 0
+  pending: 240 (level 15)
+  masked:  none
+  active:  none
+  offered: 240 (level 15)
+```
+
+**A program that shares a controller has to trust the package.** In package.stet, write `trusted` at
+the end of its entry, in place of `may use tasks`. A shared move is an `atomic` block, which Stet
+only allows in a trusted package, so a program that imports `multicore` doesn't compile otherwise,
+even if it never moves anything. That gives the package all of your program's rights, though it uses
+no more of them, and lets your proofs assume its claims.
+
+The port has a controller's calls, apart from `move_pending`, `processor` and `snapshot`. To move an
+interrupt, call `multicore.move_pending(from, to, vector)`, and to take a snapshot, call
+`multicore.snapshot(n)`. To read a processor without allocating, the port has `mask(n)`,
+`running(n)`, `is_pending(n, vector)`, `is_asserted(n, vector)` and `is_disabled(n, vector)`. They
+fail for a bad `n`, and a vector that's out of range isn't pending, asserted or disabled.
 
 **Have each core call `multicore.prepare_core()` before it runs a guest,** in the task that will run
 it, and again for each controller that you share. Otherwise the guest's first calls wait for the
@@ -144,10 +173,12 @@ system to map pages, and the core's first move allocates. It maps the locks, the
 and the next 64 KB of that task's stack, but not your own code or data. It changes no processor.
 With more than 64 cores, also let all of them finish it before any runs a guest.
 
-Each call holds its processor's lock, so it can wait for other cores' calls (see "Speed and size").
-None of them allocates or frees while it holds the lock. A snapshot holds it only to copy three bits
-for each vector and 8 bytes for each active interrupt, into memory that it allocated beforehand. An
-`atomic` block of your own holds the lock too, so don't allocate or take a snapshot inside one.
+**Waking a processor that's in its guest is your job.** After you raise, assert, enable or move a
+vector, see whether `offered` has something.
+
+A reset is one step, so a raise that races with it is either wiped or left pending. Another core's
+reset can withdraw an offer, or make the interrupt that a guest is handling stale. Deasserting,
+disabling and moving can withdraw an offer too.
 
 **A shared move is one step.** It holds both processors' locks, so every core sees it as either not
 begun or finished, even if a limit of `tasks.isolated` stops its caller. It's an `atomic` block
@@ -159,14 +190,78 @@ itself, so the compiler won't let you call it inside one of yours.
 outside the function that has those claims, as test/racing_moves.stet does. They can still cover
 every other call of a guest, and a plain move.
 
-A reset is one step, so a raise that races with it is either wiped or left pending. Another core's
-reset can withdraw an offer, or make the interrupt that a guest is handling stale. Deasserting,
-disabling and moving can withdraw an offer too.
+### Waiting for a lock
+Each call holds its processor's lock, and none of them allocates or frees while it does. A snapshot
+holds it only to copy three bits for each vector and 8 bytes for each active interrupt, into memory
+that it allocated beforehand. An `atomic` block of your own holds the lock too, so don't allocate or
+take a snapshot inside one.
 
-Waking a processor that's in its guest is your job: after you raise, assert, enable or move a
-vector, see whether `offered` has something.
+**A shared call can wait for several of another core's calls,** and not just one, since cores don't
+take turns at a lock. To keep one processor from holding up another:
+- **Share at most 128 processors in one controller.** Each then has a lock of its own. Past that,
+  two may share one, and each waits for the other's calls as if they were its own. Today those are
+  the ones whose numbers differ by a multiple of 256, such as 0 and 256.
+- **Don't move an interrupt to or from a processor that's being reset or snapshotted over and
+  over.** A move can hold one processor's lock while it waits for the other's, so it passes the wait
+  on.
+- **If you need more processors, keep the calls short** by configuring no more vectors than you use.
 
-## Speed and size
+## Memory
+There can be up to 2^32 − 1 vectors, and as many processors. Each processor takes about four bits
+for each vector, which is 2.2 GB at most, and 8 bytes for each level. It also takes about 400 bytes
+whatever its size, and sharing it takes more. `Controller.new` writes to all of its memory, so that
+no guest has to wait for a page to be mapped. If the system may swap, lock your memory too.
+
+**A configuration that doesn't fit can end the process.** To find out beforehand, make a trial
+controller inside `tasks.isolated`, with a limit on memory. A controller can't be returned from
+there, so let that one be dropped, and then make the real one. Choose a limit well below the memory
+that you have, since it's a loose cap, and the trial doesn't cover sharing or snapshots. A trial
+that's stopped also writes a report to standard error.
+
+```stet
+import acme/vic { Config, Controller }
+import tasks
+
+fn fits(config: Config, bytes: Size) -> Bool {
+  tasks.isolated(limits: tasks.Limits { memory: bytes }, () => {
+    _ = Controller.new(config)
+    true
+  }) catch tasks.StopReport(_) {
+    false
+  }
+}
+
+fn main() {
+  for processors in [4, 1_000_000] {
+    config = Config { levels: 16, vectors_per_level: 16, processors }
+    if fits(config, 64 << 20) {
+      controller = Controller.new(config)
+      Console.print("made {controller.processor_count()} processors")
+    } else {
+      Console.print("{processors} processors don't fit")
+    }
+  }
+}
+```
+```
+made 4 processors
+1000000 processors don't fit
+```
+
+**A snapshot can take far more memory than its controller, and the guest decides how much.** It
+lists each vector that's pending, asserted or disabled, and printing it takes several times as much
+again. A shared snapshot first makes room to copy the processor, so it can take gigabytes even if it
+lists nothing. The last table below has the figures.
+
+## Measurements
+These are measurements, and not bounds.
+
+### Time
+`acknowledge` reads up to one word for every 4,096 vectors to find the next in line, however many
+are disabled. Deasserting, disabling or moving the vector that's first in line makes the same
+search. `reset` writes about three words for every 64 vectors. A guest's other calls take constant
+time.
+
 These times are from bench/main.stet, on one x86-64 core with no locks.
 
 | Levels × vectors in each | `offered` | Raise, offer, acknowledge and end |
@@ -175,14 +270,10 @@ These times are from bench/main.stet, on one x86-64 core with no locks.
 | 256 × 256 | 3 ns | 19 ns |
 | 1,024 × 1,024 | 3 ns | 90 ns |
 
-`acknowledge` reads up to one word for every 4,096 vectors to find the next in line, however many are
-disabled. Deasserting, disabling or moving the vector that's first in line makes the same search.
-`reset` writes about three words for every 64 vectors. A guest's other calls take constant time. When
-four cores do nothing but interrupt each other, a shared call takes about 300 ns.
+When four cores do nothing but interrupt each other, a shared call takes about 300 ns.
 
-So these pauses grow with the number of vectors, as does a shared snapshot's hold on the lock.
-bench/pauses.stet times each on its worst input, with cold caches and the lock taken. These are the
-slowest of 75 calls on one x86-64 core. They're measurements, and not bounds.
+The pauses below grow with the number of vectors. bench/pauses.stet times each on its worst input,
+with cold caches and the lock taken. These are the slowest of 75 calls on one x86-64 core.
 
 | Vectors | Levels × vectors in each | Acknowledge | Deassert | Disable | Move | Reset | Snapshot's hold |
 |-|-|-:|-:|-:|-:|-:|-:|
@@ -195,36 +286,30 @@ slowest of 75 calls on one x86-64 core. They're measurements, and not bounds.
 
 The first four differ only by noise. Their medians are all about 1.2 ms at the largest size.
 
-A snapshot's worst case has every level active, and each adds about 1.5 ns. So 2^32 − 1 levels of one
-vector could hold the lock for some 7 s. That wasn't measured, since it takes over 64 GB.
+A snapshot's worst case has every level active, and each adds about 1.5 ns. So 2^32 − 1 levels of
+one vector could hold the lock for some 7 s. That wasn't measured, since it takes over 64 GB.
 
-**A shared call can wait for several of another core's calls,** and not just one, since cores don't
-take turns at a lock. With 4,096 levels of 4,096 and a core that reset a processor without pause, no
-reset took over 1.4 ms, but `offered` waited for 6.5 ms, and in some runs over 30 ms.
+A wait for a lock can be much longer than one call. With 4,096 levels of 4,096 and a core that reset
+a processor without pause, no reset took over 1.4 ms, but `offered` waited for 6.5 ms, and in some
+runs over 30 ms. With 256 levels of 256, those waits were about 0.5 ms at worst.
 
-To keep one processor from holding up another:
-- **Share at most 128 processors in one controller.** Each then has a lock of its own. Past that,
-  two may share one, and each waits for the other's calls as if they were its own. Today those are
-  the ones whose numbers differ by a multiple of 256, such as 0 and 256.
-- **Don't move an interrupt to or from a processor that's being reset or snapshotted over and
-  over.** A move can hold one processor's lock while it waits for the other's, so it passes the wait
-  on.
-- **If you need more processors, keep the calls short** by configuring no more vectors than you use.
-  With 256 levels of 256, those waits were about 0.5 ms at worst.
-
-There can be up to 2^32 − 1 vectors, and as many processors. Each processor takes about four bits for
-each vector, which is 2.2 GB at most, and 8 bytes for each level. `Controller.new` writes to all of
-that memory, so that no guest has to wait for a page to be mapped. If the system may swap, lock your
-memory too. A configuration that doesn't fit can end the process, unless you call `Controller.new`
-inside `tasks.isolated` with a limit on memory.
+### Size
+| What the process held | Its memory |
+|-|-:|
+| 100,000 processors with 16 levels of 16 | 63 MiB |
+| The same, once they were shared | 93 MiB |
+| One processor with 4,096 levels of 4,096, all disabled | 14 MiB |
+| The same, with a snapshot of it | 268 MiB |
+| The same, as that snapshot was printed | 1.4 GiB |
+| A shared snapshot of an idle processor with 2^32 − 1 vectors | 2 GB more |
 
 ## What's proved and what's tested
-Proved of a plain `Controller`, for every configuration and every order of calls:
+These are proved of a plain `Controller`, for every configuration and every order of calls:
 - The offer is the pending, enabled, unmasked interrupt of the highest level, with ties going to the
   lower vector. There's an offer exactly when such an interrupt outranks everything that's active.
 - An interrupt can end, or be handed back, exactly when it's the most recently activated one on that
-  processor and isn't stale. So a lower level never completes first. A refusal changes nothing, gives
-  the right reason and returns the interrupt.
+  processor and isn't stale. So a lower level never completes first. A refusal changes nothing,
+  gives the right reason and returns the interrupt.
 - A reset leaves nothing raised, active, masked or disabled. An interrupt is stale exactly when its
   processor has been reset since it was acknowledged, provided that was fewer than 2^64 resets ago.
 - Giving up a stale interrupt on its own processor returns `:stale` and changes nothing, even if its
@@ -232,9 +317,9 @@ Proved of a plain `Controller`, for every configuration and every order of calls
 - No vector is active twice on a processor, and nesting is never deeper than the number of levels.
 - Nothing starts out pending, active, masked or disabled. A vector is pending exactly when its line
   is asserted or a raise of it is waiting.
-- A raise waits until its vector is acknowledged or moved, or its processor is reset. `raise` returns
-  true exactly when the vector wasn't pending. Only `raise`, a move or a hand-back adds a raise, and
-  a hand-back only restores the one that its acknowledge used up.
+- A raise waits until its vector is acknowledged or moved, or its processor is reset. `raise`
+  returns true exactly when the vector wasn't pending. Only `raise`, a move or a hand-back adds a
+  raise, and a hand-back only restores the one that its acknowledge used up.
 - A move returns true exactly when the two processors differ and a raise of the vector waits on the
   first. That raise then waits on the second and not on the first, and no other raise, line, mask,
   disabled vector, active interrupt or processor changes. A move that returns false changes nothing.
@@ -251,7 +336,7 @@ Proved of a plain `Controller`, for every configuration and every order of calls
 - Raising, asserting, deasserting, disabling, enabling, masking, offering, acknowledging, ending,
   handing back, moving and resetting never allocate, free, panic or loop forever.
 
-Proved of a shared controller:
+These are proved of a shared controller:
 - `share` keeps every processor's state and place.
 - A call of the `Processors` port does what the plain call does, once it reaches the processor that
   it names. Any other processor would refuse it. That includes the reads, such as `mask`.
@@ -261,34 +346,46 @@ Proved of a shared controller:
   it are each right.
 - A snapshot that's built from what was copied under the lock shows the processor's state.
 
-Only tested:
-- That two controllers have different ids. The proofs rely on that to tell their interrupts apart.
-- That a program doesn't compile if it drops, reuses or forges an `Acknowledged`, even a stale one, or
+These are only tested:
+- Two controllers have different ids. The proofs rely on that to tell their interrupts apart.
+- A program doesn't compile if it drops, reuses or forges an `Acknowledged`, even a stale one, or
   swaps a plain controller's processors. The rules about ending an interrupt rely on that.
-  test/misuse.sh tries each, and needs `stet` on the PATH.
-- That the port passes each call to the right processor, and that `multicore.snapshot` and
+  test/misuse.sh tries each.
+- The port passes each call to the right processor, and `multicore.snapshot` and
   `multicore.move_pending` put the proved steps together properly. Random runs are compared with a
   plain controller.
-- That cores which race lose no interrupt unless a reset wipes it, that a reset is one step, and
-  that a snapshot shows a single moment.
-- That a shared move is one step, so that it loses, strands and duplicates nothing when it races or
-  is stopped, and that moves which cross never hang. tests/one_step.tests compares drawn races and
-  stops with a plain controller, and test/racing_moves.stet and test/stopped_moves.stet try real
-  ones.
-- That a shared move never allocates or frees, once its core has called `prepare_core`.
-  test/move_heap.sh watches the allocator while four cores make moves. It needs `stet` on the PATH,
-  and is skipped without gdb.
-- That no call of the port is left out of the proof about locks. test/lock_claims.stet checks that,
-  and needs `stet` on the PATH.
-- That a guest's calls never wait for a page to be mapped, which is only checked on Linux.
+- Cores that race lose no interrupt unless a reset wipes it, a reset is one step, and a snapshot
+  shows a single moment.
+- A shared move is one step, so it loses, strands and duplicates nothing when it races or is
+  stopped, and moves that cross never hang. tests/one_step.tests compares drawn races and stops with
+  a plain controller, and test/racing_moves.stet and test/stopped_moves.stet try real ones.
+- A shared move never allocates or frees, once its core has called `prepare_core`. test/move_heap.sh
+  watches the allocator while four cores make moves, and is skipped without gdb.
+- No call of the port is left out of the proof about locks. test/lock_claims.stet checks that.
+- A guest's calls never wait for a page to be mapped, which is only checked on Linux.
   test/page_faults.stet tries many layouts on one core, once the code has run. test/first_calls.stet
   tries a shared controller on up to 80 cores, after nothing but `prepare_core`.
-- That `prepare_core` changes no processor.
-- That a vector that's out of range reads as neither asserted nor disabled.
-- That snapshots don't stall a guest on real threads, in test/snapshot_stall.stet.
-- That a program can add the package and run the two examples above, and what it can prove of a
-  shared move. test/as_a_package.sh tries that, and needs `stet` on the PATH.
-- How a snapshot is printed, and which `ConfigError` a bad configuration gets.
+- `prepare_core` changes no processor.
+- A vector that's out of range reads as neither asserted nor disabled.
+- Asking for the offer takes constant time. test/offer_time.stet fails if it takes over 20 times as
+  long with 2^24 vectors as with 256. How long the other calls take is only measured.
+- Snapshots don't stall a guest on real threads, as test/snapshot_stall.stet shows.
+- A program can add the package, and the three examples above print what's shown.
+  test/as_a_package.sh tries that, and what such a program can't compile or prove.
+- A snapshot is printed as shown, and each bad configuration gets the right `ConfigError`.
 
-tests/model.tests also compares random runs with a plain model of the specification. How long a call
-takes is only measured.
+tests/model.tests also compares random runs with a plain model of the specification.
+
+## Working on the package
+Run `stet prove --thorough` and then `stet test --thorough --scripts`. Some of the scripts need
+`stet` on the PATH. NOTES.md has the rules that a change has to keep.
+
+| Where | What's there |
+|-|-|
+| vic.stet, multicore.stet | The plain controller and the shared one, which are all that users import |
+| processor.stet | One processor's state and calls, which both controllers pass their calls to |
+| requests.stet, bitmap.stet, layout.stet | What's pending, and which vector goes first |
+| prepare_core.stet | The steps of `multicore.prepare_core` |
+| processor_terms.stet, proved.stet | The terms that claims use, and the claims that span several calls |
+| tests/ | The tests of several modules. subject.tests runs one test on both kinds of controller |
+| test/ | The scripts, which need real cores, real memory or the compiler |

@@ -17,12 +17,16 @@ give_up() {
   exit 1
 }
 
-# Runs README.md's example of this number, and looks for a line in what it prints.
+# Runs README.md's example of this number, which has to print what the block after it shows.
 run_example() {
-  awk -v wanted="$1" '/^```/ { on = $0 == "```stet" && ++count == wanted; next } on' \
-    "$package/README.md" >src/main.stet
-  stet run src/main.stet >../report 2>&1 || give_up "example $1 should run"
-  grep -qxF "$2" ../report || give_up "example $1 should print: $2"
+  awk -v wanted="$1" '
+    /^```stet$/ { examples++; fences = 0 }
+    /^```/ { fences++; next }
+    examples == wanted && fences == 1 { print >"src/main.stet" }
+    examples == wanted && fences == 3 { print }
+  ' "$package/README.md" >../shown
+  stet run src/main.stet >../printed 2>../report || give_up "example $1 should run"
+  diff ../shown ../printed >../report || give_up "example $1 should print what README.md shows"
 }
 
 # Writes a program that shares a controller among cores, whose `handle_exit` has the lines on
@@ -71,14 +75,15 @@ END
 
 # A plain controller only needs a grant.
 echo "  may use tasks" >>package.stet
-run_example 1 "the guest handles vector 80"
+run_example 1
+run_example 3
 
 refuses "importing multicore without trusting the package" package-declares <<'END'
   _ = Processors.raise(number, 80)
 END
 
 sed '/^package acme\/vic /s/$/ trusted/' ../added >package.stet
-run_example 2 "  offered: 240 (level 15)"
+run_example 2
 
 refuses "a shared move inside the program's own atomic block" provider-conflict <<'END'
   atomic Processors[number, 1] { multicore.move_pending(number, 1, 80) }
